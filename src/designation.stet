@@ -1,0 +1,74 @@
+// What a designation is, however it's written, and the sequence that designations come in.
+//
+// The ranges are those of the Minor Planet Center's packed forms, so every value here can be
+// written both ways.
+
+pub type Designation = numbered(Number) | provisional(Provisional) | survey(Survey, SurveyNumber)
+
+pub type Number = Int where 1 <= it <= 15_396_335
+pub type SurveyNumber = Int where 1000 <= it <= 9999
+pub type Year = Int where 1800 <= it <= 2099
+pub type HalfMonthLetter = u8 where 'A' <= it <= 'Y' and it != 'I'
+pub type OrderLetter = u8 where 'A' <= it <= 'Z' and it != 'I'
+pub type Cycle = Int where 0 <= it <= 591_673
+
+pub const letters_per_cycle = 25
+
+// `cycle` counts the trips through the alphabet that were finished before this designation.
+pub data Provisional { year: Year, half_month: HalfMonthLetter, cycle: Cycle, order: OrderLetter }
+  where has_packed_form(year, cycle, order)
+
+pub table Survey | title: Str {
+  palomar_leiden | "the Palomar-Leiden survey of 1960"
+  first_trojan   | "the first Trojan survey, of 1971"
+  second_trojan  | "the second Trojan survey, of 1973"
+  third_trojan   | "the third Trojan survey, of 1977"
+}
+
+// A cycle count above 619 needs the extended form, which spans 62 years and ends at order letter L
+// of its last cycle.
+pub fn has_packed_form(year: Year, cycle: Cycle, order: OrderLetter) -> Bool {
+  cycle < 620 or (2000 <= year <= 2061 and (cycle < 591_673 or order <= 'L'))
+}
+
+// Returns how many letters come before this one, in an alphabet that has no I.
+pub fn letter_index(letter: OrderLetter) -> Int {
+  if letter < 'I' { Int(letter - 'A') } else { Int(letter - 'B') }
+}
+
+pub fn letter_at(index: Int) -> OrderLetter {
+  require 0 <= index < letters_per_cycle
+  claim letter_index(result) == index
+
+  if index < 8 { 'A' + u8(index) } else { 'B' + u8(index) }
+}
+
+// Returns the designation's place within its half-month, counting from 1.
+pub fn Provisional.place(self) -> Int { @cycle * letters_per_cycle + letter_index(@order) + 1 }
+
+// Sorting by this key puts permanent numbers first, then provisional designations, then surveys.
+pub fn Designation.sequence_key(self) -> (Int, Int, Int, Int) {
+  match self {
+    :numbered(number) => (0, number, 0, 0)
+    :provisional(p) => (1, p.year, letter_index(p.half_month), p.place())
+    :survey(survey, number) => (2, Int(survey), number, 0)
+  }
+}
+
+pub spec fn is_before(a: Designation, b: Designation) -> Bool {
+  a.sequence_key() < b.sequence_key()
+}
+
+pub proof fn numbers_sort_by_value(a: Number, b: Number) {
+  claim is_before(:numbered(a), :numbered(b)) == (a < b)
+}
+
+pub proof fn cycle_sorts_before_order_letter(a: Provisional, b: Provisional) {
+  claim is_before(:provisional(a), :provisional(b))
+    == ((a.year, a.half_month, a.cycle, a.order) < (b.year, b.half_month, b.cycle, b.order))
+}
+
+// Otherwise the sequence would depend on the order of the input.
+pub proof fn different_designations_never_tie(a: Designation, b: Designation) {
+  claim a == b or is_before(a, b) or is_before(b, a)
+}
