@@ -1,0 +1,29 @@
+// What each command prints.
+import printf
+import ./entries { Entry }
+import ./forms { Form }
+import ./packed
+
+// `warnings` are for standard error.
+pub data Report { output: Text = "", warnings: List<Text> = [] }
+
+fn Report.warn_unreadable(edit self, entry: Entry) {
+  place: Text = if entry.line_number is some(number) { "line {number}: " } else { "" }
+  @warnings.push(printf.replace_control_chars("{place}can't read \"{entry.text}\""))
+}
+
+// An unreadable entry prints as ?, so that the output still lines up with the entries.
+pub fn convert(given: [Entry], to: Form?) -> Report {
+  var report = Report {}
+  for entry in given {
+    if entry.designation is some(found) {
+      other_form: Form = if packed.parse(entry.text) is none { :packed } else { :readable }
+      report.output.add("{(to else other_form).write(found)}\n")
+    } else {
+      report.output.add("?\n")
+      report.warn_unreadable(entry)
+    }
+  }
+
+  report
+}
