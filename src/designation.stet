@@ -2,6 +2,7 @@
 //
 // The ranges are those of the Minor Planet Center's packed forms, so every value here can be
 // written both ways.
+import time
 
 pub type Designation = numbered(Number) | provisional(Provisional) | survey(Survey, SurveyNumber)
 
@@ -45,6 +46,14 @@ pub fn letter_at(index: Int) -> OrderLetter {
 
 // Returns the designation's place within its half-month, counting from 1.
 pub fn Provisional.place(self) -> Int { @cycle * letters_per_cycle + letter_index(@order) + 1 }
+
+// Returns the first and last days of the half-month.
+pub fn Provisional.dates(self) -> (time.Date, time.Date) {
+  index = letter_index(@half_month)
+  month = index / 2 + 1
+  (first, last) = if index % 2 == 0 { (1, 15) } else { (16, time.days_in_month(@year, month)) }
+  (time.Date { year: @year, month, day: first }, time.Date { year: @year, month, day: last })
+}
 
 // Sorting by this key puts permanent numbers first, then provisional designations, then surveys.
 pub fn Designation.sequence_key(self) -> (Int, Int, Int, Int) {

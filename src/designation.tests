@@ -14,3 +14,16 @@ test "places run through the alphabet, and then on to the next cycle" {
   expect early_october('A', 1).place() == 26
   expect early_october('A', 418).place() == 10_451
 }
+
+test "the half-months cover a year in order, and split each month after the 15th" {
+  year = each(1900, 2000, 2007, 2024)
+  var next = time.Date.of(year, 1, 1)
+  for half_month in "ABCDEFGHJKLMNOPQRSTUVWXY".bytes {
+    (first, last) = Provisional { year, half_month, cycle: 0, order: 'A' }.dates()
+    expect next == first
+    expect first.month == last.month and (first.day == 16 or last.day == 15)
+    next = last.plus_days(1)
+  }
+
+  expect next == time.Date.of(year + 1, 1, 1)
+}

@@ -9,6 +9,7 @@ import ./reports { Report }
 // A command that's given no designations or file reads a list from standard input.
 type Command =
   | convert(designations: List<Text>, ConvertOptions)  // print each designation in its other form
+  | explain(designations: List<Text>)                  // say what each part of a designation means
 
 data ConvertOptions {
   to: Form?,  // print them all in this form
@@ -30,6 +31,7 @@ fn arguments_or_stdin(arguments: [Text]) -> List<Entry> {
 fn run(command: Command) -> Report {
   match command {
     :convert(designations, options) => reports.convert(arguments_or_stdin(designations), options.to)
+    :explain(designations) => reports.explain(arguments_or_stdin(designations))
   }
 }
 

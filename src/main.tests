@@ -33,6 +33,18 @@ test "convert keeps the place of what it can't read, and shows it safely" with s
   })
 }
 
+test "explain separates its answers, and goes on past what it can't read" with scenarios {
+  with_tool(() => {
+    (first, second) = (run_command("explain 433"), run_command("explain", input: "K07Tf8A"))
+    expect first.exit_code == 0 and first.stdout.starts_with("(433) is")
+    expect second.exit_code == 0 and second.stdout.starts_with("2007 TA418 is")
+
+    both = run_command("explain 433 oops K07Tf8A")
+    expect both.stdout == "{first.stdout}\n{second.stdout}"
+    expect both.exit_code == 1 and both.stderr.starts_with("asteroids: can't read \"oops\"")
+  })
+}
+
 test "help, and a wrong command line" with scenarios {
   with_tool(() => {
     expect run_command("--help").stdout.contains("usage")

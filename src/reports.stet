@@ -1,6 +1,7 @@
 // What each command prints.
 import printf
 import ./entries { Entry }
+import ./explanation
 import ./forms { Form }
 import ./packed
 
@@ -21,6 +22,20 @@ pub fn convert(given: [Entry], to: Form?) -> Report {
       report.output.add("{(to else other_form).write(found)}\n")
     } else {
       report.output.add("?\n")
+      report.warn_unreadable(entry)
+    }
+  }
+
+  report
+}
+
+pub fn explain(given: [Entry]) -> Report {
+  var report = Report {}
+  for entry in given {
+    if entry.designation is some(found) {
+      if not report.output.is_empty() { report.output.add("\n") }
+      report.output.add(explanation.explain(found))
+    } else {
       report.warn_unreadable(entry)
     }
   }
