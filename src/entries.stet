@@ -1,6 +1,6 @@
 // Splits what the user typed, in a list or on the command line, into entries.
 import unicode
-import ./designation { Designation }
+import ./designation { Designation, is_before }
 import ./forms
 
 // A line that holds more than a comment. `text` is the part before any #.
@@ -55,4 +55,24 @@ pub fn from_arguments(arguments: [Text]) -> List<Entry> {
 fn is_split_designation(first: Str, second: Str) -> Bool {
   [a, b, ..] = second.bytes else return false
   first.size == 4 and a.is_letter() and (b.is_letter() or b == '-') and forms.parse(second) is none
+}
+
+// Unreadable entries go last. Ties keep the order that they were typed in.
+pub fn in_sequence(given: [Entry]) -> List<Entry> {
+  claim is_permutation(result, given)
+  claim every later in 0..result.size {
+    every earlier in 0..later {
+      may_precede(result[earlier].designation, result[later].designation)
+    }
+  }
+
+  given.sorted_by(entry => match entry.designation {
+    some(found) => (false, found.sequence_key())
+    none => (true, (0, 0, 0, 0))
+  })
+}
+
+spec fn may_precede(earlier: Designation?, later: Designation?) -> Bool {
+  second = later else return true
+  earlier is some(first) and not is_before(second, first)
 }

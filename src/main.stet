@@ -10,6 +10,7 @@ import ./reports { Report }
 type Command =
   | convert(designations: List<Text>, ConvertOptions)  // print each designation in its other form
   | explain(designations: List<Text>)                  // say what each part of a designation means
+  | sort(list: cli.FileOrDash?)                        // print a list's lines in true sequence
 
 data ConvertOptions {
   to: Form?,  // print them all in this form
@@ -23,15 +24,17 @@ fn read_text(path: Path?) -> Text {
   io.reader_or_stdin(path).read_all().utf8_lossy().trim_prefix("\u{feff}")
 }
 
+fn read_list(path: Path?) -> List<Entry> { entries.from_list(read_text(path)) }
+
 fn arguments_or_stdin(arguments: [Text]) -> List<Entry> {
-  if arguments.is_empty() { return entries.from_list(read_text(none)) }
-  entries.from_arguments(arguments)
+  if arguments.is_empty() { read_list(none) } else { entries.from_arguments(arguments) }
 }
 
 fn run(command: Command) -> Report {
   match command {
     :convert(designations, options) => reports.convert(arguments_or_stdin(designations), options.to)
     :explain(designations) => reports.explain(arguments_or_stdin(designations))
+    :sort(list) => reports.sort(read_list(list?.path()))
   }
 }
 

@@ -45,6 +45,33 @@ test "explain separates its answers, and goes on past what it can't read" with s
   })
 }
 
+test "sort puts a mixed list in true sequence, and leaves each line as typed" with scenarios {
+  sorted = [
+    "9", "00433\t# Eros", "(1000)", "Z9999", "a0017", "~0000", "A904 OA", "1995 YZ9", "2007 SZ999",
+    "2007 TH", "2007 TJ", "2007 TZ", "2007 TA1", "K07T01B", "2007 TA2", "2007 TA10", "K07TF8A",
+    "2007 TZ417", "K07Tf8A", "2007 TZ619", "_7T0000", "2007 UA", "9000 P-L", "T1S3138",
+  ]
+  with_tool(() => {
+    expect run_command("sort", input: sorted.reversed().join("\n"))
+      == CommandResult { stdout: sorted.join("\n") + "\n" }
+  })
+}
+
+test "sort keeps duplicates, and puts unreadable lines last" with scenarios {
+  with_tool(() => {
+    sorted = run_command("sort -", input: "zzz\nK07Tf8A\naaa\n2007 TA418\n1\n")
+    expect sorted.stdout == "1\nK07Tf8A\n2007 TA418\nzzz\naaa\n"
+    expect sorted.exit_code == 1 and sorted.stderr.lines().size == 2
+  })
+}
+
+test "a missing list is reported" with scenarios {
+  with_tool(() => {
+    expect run_command("sort x")
+      == CommandResult { exit_code: 2, stderr: "asteroids: \"x\": no such file or folder\n" }
+  })
+}
+
 test "help, and a wrong command line" with scenarios {
   with_tool(() => {
     expect run_command("--help").stdout.contains("usage")

@@ -10,7 +10,7 @@ pub data Report { output: Text = "", warnings: List<Text> = [] }
 
 fn Report.warn_unreadable(edit self, entry: Entry) {
   place: Text = if entry.line_number is some(number) { "line {number}: " } else { "" }
-  @warnings.push(printf.replace_control_chars("{place}can't read \"{entry.text}\""))
+  @warnings.push(printable("{place}can't read \"{entry.text}\""))
 }
 
 // An unreadable entry prints as ?, so that the output still lines up with the entries.
@@ -41,4 +41,19 @@ pub fn explain(given: [Entry]) -> Report {
   }
 
   report
+}
+
+pub fn sort(given: [Entry]) -> Report {
+  var report = Report {}
+  for entry in entries.in_sequence(given) {
+    report.output.add("{printable(entry.with_comment)}\n")
+    if entry.designation is none { report.warn_unreadable(entry) }
+  }
+
+  report
+}
+
+// Replaces the control characters that a terminal would act on, apart from tabs.
+fn printable(text: Str) -> Text {
+  text.split('\t').map(part => printf.replace_control_chars(part)).join("\t")
 }
