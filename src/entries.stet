@@ -16,7 +16,7 @@ pub type Entry {
   // An entry only ever stands for what was typed, and never for a guess at what was meant.
   claim @designation == forms.parse(@text)
 
-fn Entry.new(line_number: Int?, text: Str, with_comment: Str) -> Entry {
+pub fn Entry.new(line_number: Int?, text: Str, with_comment: Str) -> Entry {
   Entry { line_number, text, with_comment, designation: forms.parse(text) }
 }
 

@@ -1,0 +1,113 @@
+// Works out which designations name the same asteroid, by following links in either direction.
+import graph
+import ./designation { Designation }
+
+pub data Link { a: Designation, b: Designation }
+
+// Each designation that a link mentions has a principal, which is the first in sequence of all
+// that it's linked to.
+pub type Aliases { principals: Map<Designation, Designation> }
+
+pub fn Aliases.new(links: [Link]) -> Aliases {
+  // Linked designations share a principal, and so a whole chain of them does.
+  claim every link in links { result.principal(link.a) == result.principal(link.b) }
+
+  // If no link leaves a group, nothing inside it shares a principal with anything outside it.
+  claim every group: Set<Designation> {
+    if no_link_leaves(links, group) {
+      every each: Designation { group.has(result.principal(each)) == group.has(each) }
+    }
+  }
+
+  // With the names numbered in sequence, the smallest number in a set is its principal's.
+  names = names_in_sequence(links)
+  positions = positions_of(names)
+  roots = smallest_linked(links, names, positions)
+
+  var principals = Map<Designation, Designation>()
+  for at, name in names {
+    invariant every done in 0..at { principals.has(names[done]) }
+    invariant every key, principal in principals {
+      positions.has(key) and principal == names[roots[positions[key]]]
+    }
+
+    principals[name] = names[roots[positions[name]]]
+  }
+
+  Aliases { principals }
+}
+
+pub spec fn no_link_leaves(links: [Link], group: Set<Designation>) -> Bool {
+  every link in links { group.has(link.a) == group.has(link.b) }
+}
+
+pub fn Aliases.principal(self, designation: Designation) -> Designation {
+  @principals.get(designation) else designation
+}
+
+fn names_in_sequence(links: [Link]) -> List<Designation> {
+  claim every link in links { result.has(link.a) and result.has(link.b) }
+
+  var names = Set<Designation>()
+  for at, link in links {
+    invariant every done in 0..at { names.has(links[done].a) and names.has(links[done].b) }
+
+    names.add(link.a)
+    names.add(link.b)
+  }
+
+  names.keys().sorted_by(name => name.sequence_key())
+}
+
+fn positions_of(names: [Designation]) -> Map<Designation, Size> {
+  claim every name in names { result.has(name) }
+  claim every name, at in result { at < names.size and names[at] == name }
+
+  var positions = Map<Designation, Size>()
+  for at, name in names {
+    invariant every done in 0..at { positions.has(names[done]) }
+    invariant every key, place in positions { place < names.size and names[place] == key }
+
+    positions[name] = at
+  }
+
+  positions
+}
+
+// Returns, for each position in `names`, the smallest position that it's linked to.
+fn smallest_linked(
+  links: [Link],
+  names: [Designation],
+  positions: Map<Designation, Size>,
+) -> List<Size> {
+  proved require every link in links { positions.has(link.a) and positions.has(link.b) }
+  proved require every name, at in positions { at < names.size and names[at] == name }
+  claim result.size == names.size and every root in result { root < names.size }
+  claim every link in links { result[positions[link.a]] == result[positions[link.b]] }
+  claim every group: Set<Designation> {
+    if no_link_leaves(links, group) {
+      every at in 0..names.size { group.has(names[result[at]]) == group.has(names[at]) }
+    }
+  }
+
+  var sets = graph.UnionFind.new()
+  for index, link in links {
+    invariant every at in 0..names.size { 0 <= sets.smallest_in_set(at) < names.size }
+    invariant every done in 0..index {
+      sets.smallest_in_set(positions[links[done].a])
+        == sets.smallest_in_set(positions[links[done].b])
+    }
+
+    invariant every group: Set<Designation> {
+      if no_link_leaves(links, group) {
+        every at in 0..names.size {
+          group.has(names[sets.smallest_in_set(at)]) == group.has(names[at])
+        }
+      }
+    }
+
+    _ = sets.union(positions[link.a], positions[link.b])
+  }
+
+  sets.labels(names.size)
+}
