@@ -1,6 +1,7 @@
 // The command line, the files and the exit codes. No other module uses a port.
 import cli
 import io
+import ./alias_list
 import ./entries { Entry }
 import ./forms { Form }
 import ./reports { Report }
@@ -8,16 +9,22 @@ import ./reports { Report }
 // Works with asteroid designations, readable (2007 TA418) or packed (K07Tf8A).
 // A command that's given no designations or file reads a list from standard input.
 type Command =
-  | convert(designations: List<Text>, ConvertOptions)  // print each designation in its other form
-  | explain(designations: List<Text>)                  // say what each part of a designation means
-  | sort(list: cli.FileOrDash?)                        // print a list's lines in true sequence
+  | convert(designations: List<Text>, ConvertOptions)   // print each designation in its other form
+  | explain(designations: List<Text>)                   // say what each part of a designation means
+  | sort(list: cli.FileOrDash?)                         // print a list's lines in true sequence
+  | reconcile(list: cli.FileOrDash?, ReconcileOptions)  // merge, sort and check a target list
 
 data ConvertOptions {
   to: Form?,  // print them all in this form
 }
 
+data ReconcileOptions {
+  aliases: cli.File?,  // a list with lines such as: 433 = A898 PA = 1956 PC
+}
+
 Command is cli.Cli
 ConvertOptions is cli.Cli { to as "--to" }
+ReconcileOptions is cli.Cli { aliases as "-a --aliases FILE" }
 
 // Bytes that aren't UTF-8 only spoil the entry that they're in.
 fn read_text(path: Path?) -> Text {
@@ -35,16 +42,35 @@ fn run(command: Command) -> Report {
     :convert(designations, options) => reports.convert(arguments_or_stdin(designations), options.to)
     :explain(designations) => reports.explain(arguments_or_stdin(designations))
     :sort(list) => reports.sort(read_list(list?.path()))
+    :reconcile(list, options) => {
+      alias_text: Text = if options.aliases is some(file) { read_text(file.path()) } else { "" }
+      aliases = alias_list.parse(alias_text)
+      reports.reconcile(read_list(list?.path()), aliases)
+    }
   }
+}
+
+fn refuse_aliases(unreadable: [Entry]) -> u8 {
+  for entry in unreadable {
+    io.print_error("asteroids: alias list, {reports.unreadable_message(entry)}")
+  }
+
+  2
 }
 
 fn main() -> u8 {
   command = cli.read<Command>("asteroids") catch e { return cli.report(e) }
-  report = run(command) catch e { return io.report(2, "asteroids: {e}") }
+  report = run(command) catch e {
+    return match e {
+      io.Error(error) => io.report(2, "asteroids: {error}")
+      alias_list.UnreadableAliases(failure) => refuse_aliases(failure.unreadable)
+    }
+  }
+
   io.with_stdout(add => add(report.output)) catch e {
     return io.report(3, "asteroids: the output is incomplete: {e}")
   }
 
-  for warning in report.warnings { io.print_error("asteroids: {warning}") }
-  if report.warnings.is_empty() { 0 } else { 1 }
+  for message in report.messages { io.print_error("asteroids: {message}") }
+  if report.has_problems { 1 } else { 0 }
 }

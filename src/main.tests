@@ -1,5 +1,5 @@
 // These tests run the real main on a simulated machine.
-import server/scenarios { CommandResult, run_command, start_command }
+import server/scenarios { CommandResult, run_command, start_command, write_file }
 
 fn with_tool(scene: fn()) { scenarios.run(main, autostart: false, scene) }
 
@@ -62,6 +62,38 @@ test "sort keeps duplicates, and puts unreadable lines last" with scenarios {
     sorted = run_command("sort -", input: "zzz\nK07Tf8A\naaa\n2007 TA418\n1\n")
     expect sorted.stdout == "1\nK07Tf8A\n2007 TA418\nzzz\naaa\n"
     expect sorted.exit_code == 1 and sorted.stderr.lines().size == 2
+  })
+}
+
+test "reconcile merges equal and linked targets" with scenarios {
+  with_tool(() => {
+    write_file("tonight", "K07Tf8A\n1956 PC\n2007 TZ3\n2007 TA418\nA898 PA\n\nK07Tf8A\n")
+    write_file("known", "433 = A898 PA = 1956 PC\n1 = A801 AA\n")
+    expect run_command("reconcile tonight --aliases known") == CommandResult {
+      stdout: """
+        TARGET      PACKED   LISTED AS
+        (433)       00433    1956 PC (line 2), A898 PA (line 5)
+        2007 TZ3    K07T03Z  2007 TZ3 (line 3)
+        2007 TA418  K07Tf8A  K07Tf8A (lines 1, 7), 2007 TA418 (line 4)
+
+        """,
+      stderr: "asteroids: 3 targets, 3 duplicates merged, 0 doubtful, 0 unreadable\n",
+    }
+
+    expect run_command("reconcile tonight").stderr
+      == "asteroids: 4 targets, 2 duplicates merged, 0 doubtful, 0 unreadable\n"
+  })
+}
+
+test "reconcile prints no targets if the alias list is missing or damaged" with scenarios {
+  with_tool(() => {
+    expect run_command("reconcile -a known", input: "433")
+      == CommandResult { exit_code: 2, stderr: "asteroids: \"known\": no such file or folder\n" }
+
+    write_file("known", "1 = A801 AA\n433 = Eros\n2 =\n")
+    refused = run_command("reconcile -a known", input: "433")
+    expect refused.exit_code == 2 and refused.stdout == "" and refused.stderr.lines().size == 2
+    expect refused.stderr.starts_with("asteroids: alias list, line 2: can't read \"Eros\"")
   })
 }
 

@@ -1,16 +1,23 @@
 // What each command prints.
 import printf
+import ./aliases { Aliases }
 import ./entries { Entry }
 import ./explanation
 import ./forms { Form }
 import ./packed
+import ./reconciliation
 
-// `warnings` are for standard error.
-pub data Report { output: Text = "", warnings: List<Text> = [] }
+// `messages` are for standard error.
+pub data Report { output: Text = "", messages: List<Text> = [], has_problems: Bool = false }
 
 fn Report.warn_unreadable(edit self, entry: Entry) {
+  @messages.push(unreadable_message(entry))
+  @has_problems = true
+}
+
+pub fn unreadable_message(entry: Entry) -> Text {
   place: Text = if entry.line_number is some(number) { "line {number}: " } else { "" }
-  @warnings.push(printable("{place}can't read \"{entry.text}\""))
+  printable("{place}can't read \"{entry.text}\"")
 }
 
 // An unreadable entry prints as ?, so that the output still lines up with the entries.
@@ -51,6 +58,23 @@ pub fn sort(given: [Entry]) -> Report {
   }
 
   report
+}
+
+pub fn reconcile(given: [Entry], aliases: Aliases) -> Report {
+  rows = reconciliation.rows(given, aliases)
+  unreadable = given.count(entry => entry.designation is none)
+  marked = rows.count(row => not row.marks.is_empty())
+  counts = [
+    (rows.size - unreadable).with_noun("target", "targets"),
+    (given.size - rows.size).with_noun("duplicate merged", "duplicates merged"),
+    "{(marked - unreadable).with_commas()} doubtful",
+    "{unreadable.with_commas()} unreadable",
+  ]
+  Report {
+    output: reconciliation.format(rows),
+    messages: [counts.join(", ")],
+    has_problems: marked > 0,
+  }
 }
 
 // Replaces the control characters that a terminal would act on, apart from tabs.

@@ -1,0 +1,63 @@
+// Merges the entries that name the same asteroid.
+import ./aliases { Aliases }
+import ./designation { Designation, is_before }
+import ./entries { Entry }
+
+pub data Target { name: Designation, entries: List<Entry> }
+
+// Unreadable entries are in no target, since nothing says which asteroid they name.
+pub fn merge(given: [Entry], aliases: Aliases) -> List<Target> {
+  // No readable entry is lost.
+  claim every entry in given {
+    if entry.designation is some(typed) {
+      any target in result {
+        target.name == aliases.principal(typed) and target.entries.has(entry)
+      }
+    }
+  }
+
+  // No entry is filed under another asteroid.
+  claim every target in result {
+    every entry in target.entries {
+      entry.designation is some(typed) and aliases.principal(typed) == target.name
+    }
+  }
+
+  // The targets are in sequence, and none comes twice.
+  claim every later in 0..result.size {
+    every earlier in 0..later { is_before(result[earlier].name, result[later].name) }
+  }
+
+  groups = by_principal(given, aliases)
+  names = groups.keys().sorted_by(name => name.sequence_key())
+  names.map(name => Target { name, entries: groups[name] })
+}
+
+fn by_principal(given: [Entry], aliases: Aliases) -> Map<Designation, List<Entry>> {
+  claim every entry in given { is_filed(entry, result, aliases) }
+  claim none_is_misfiled(result, aliases)
+
+  var groups = Map<Designation, List<Entry>>()
+  for at, entry in given {
+    invariant every done in 0..at { is_filed(given[done], groups, aliases) }
+    invariant none_is_misfiled(groups, aliases)
+
+    typed = entry.designation else continue
+    groups.get_or_insert(aliases.principal(typed), []).push(entry)
+  }
+
+  groups
+}
+
+spec fn is_filed(entry: Entry, groups: Map<Designation, List<Entry>>, aliases: Aliases) -> Bool {
+  typed = entry.designation else return true
+  groups.get(aliases.principal(typed)) is some(group) and group.has(entry)
+}
+
+spec fn none_is_misfiled(groups: Map<Designation, List<Entry>>, aliases: Aliases) -> Bool {
+  every name, group in groups {
+    every entry in group {
+      entry.designation is some(typed) and aliases.principal(typed) == name
+    }
+  }
+}

@@ -1,0 +1,56 @@
+import ./alias_list
+import ./entries
+
+// Each row has the two spellings of one designation, and the rows are in true sequence.
+const spellings: List<(Text, Text)> = [
+  ("100345", "A0345"),
+  ("(360345)", "a0345"),
+  ("2007 TZ", "K07T00Z"),
+  ("2007 TA158", "K07TF8A"),
+  ("2007 TA418", "K07Tf8A"),
+  ("2007 TA620", "_7T0000"),
+  ("2040 P-L", "PLS2040"),
+]
+
+type Row = Int where 0 <= it < 7
+data Typed { row: Row, is_packed: Bool }
+
+fn Typed.spelling(self) -> Text {
+  if @is_packed { spellings[@row].1 } else { spellings[@row].0 }
+}
+
+// Spreads the lowest row along the links, for as many rounds as the longest chain could need.
+fn lowest_linked_rows(links: [(Typed, Typed)]) -> List<Int> {
+  var lowest = List.filled_by(spellings.size, row => Int(row))
+  for _ in spellings {
+    for (a, b) in links {
+      low = min(lowest[a.row], lowest[b.row])
+      lowest[a.row] = low
+      lowest[b.row] = low
+    }
+  }
+
+  lowest
+}
+
+test "merging matches a simple model" (list: List<Typed>, links: List<(Typed, Typed)>) {
+  lowest = lowest_linked_rows(links)
+  var expected = List<(Designation?, List<Int>)>()
+  for row, (name, _) in spellings {
+    var lines = List<Int>()
+    for at, typed in list {
+      if lowest[typed.row] == row { lines.push(at + 1) }
+    }
+
+    if not lines.is_empty() {
+      expected.push((entries.from_list(name)[0].designation, lines))
+    }
+  }
+
+  merged = merge(
+    entries.from_list(list.map(typed => typed.spelling()).join("\n")),
+    alias_list.parse(links.map(((a, b)) => "{a.spelling()} = {b.spelling()}").join("\n")),
+  )
+  expect expected
+    == merged.map(target => (some(target.name), target.entries.filter_map(e => e.line_number)))
+}
