@@ -28,7 +28,8 @@ test "convert keeps the place of what it can't read, and shows it safely" with s
       == CommandResult {
         exit_code: 1,
         stdout: "00001\n?\n00002\n",
-        stderr: "asteroids: line 2: can't read \"\u{fffd}[31m\u{fffd}\"\n",
+        stderr: "asteroids: line 2: can't read \"\u{fffd}[31m\u{fffd}\": "
+          + "it has a character that isn't plain ASCII.\n",
       }
   })
 }

@@ -1,6 +1,7 @@
 // Lays out a night's targets as a table.
 import unicode
 import ./aliases { Aliases }
+import ./diagnosis
 import ./entries { Entry }
 import ./packed
 import ./readable
@@ -26,7 +27,7 @@ pub fn rows(given: [Entry], aliases: Aliases) -> List<Row> {
     readable: "?",
     packed: "?",
     entries: [entry],
-    marks: ["It can't be read."],
+    marks: ["Unreadable: {diagnosis.why_unreadable(entry.text)}."],
   })
 
   target_rows + unreadable_rows

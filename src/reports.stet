@@ -1,6 +1,7 @@
 // What each command prints.
 import printf
 import ./aliases { Aliases }
+import ./diagnosis
 import ./entries { Entry }
 import ./explanation
 import ./forms { Form }
@@ -17,7 +18,7 @@ fn Report.warn_unreadable(edit self, entry: Entry) {
 
 pub fn unreadable_message(entry: Entry) -> Text {
   place: Text = if entry.line_number is some(number) { "line {number}: " } else { "" }
-  printable("{place}can't read \"{entry.text}\"")
+  printable("{place}can't read \"{entry.text}\": {diagnosis.why_unreadable(entry.text)}.")
 }
 
 // An unreadable entry prints as ?, so that the output still lines up with the entries.
