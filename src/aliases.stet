@@ -45,6 +45,8 @@ pub fn Aliases.principal(self, designation: Designation) -> Designation {
   @principals.get(designation) else designation
 }
 
+pub fn Aliases.mentions(self, designation: Designation) -> Bool { @principals.has(designation) }
+
 fn names_in_sequence(links: [Link]) -> List<Designation> {
   claim every link in links { result.has(link.a) and result.has(link.b) }
 

@@ -1,8 +1,8 @@
 // Lays out a night's targets as a table.
 import unicode
 import ./aliases { Aliases }
-import ./diagnosis
 import ./entries { Entry }
+import ./marks { Evidence }
 import ./packed
 import ./readable
 import ./targets
@@ -15,6 +15,7 @@ pub fn rows(given: [Entry], aliases: Aliases) -> List<Row> {
     any row in result { row.entries.has(entry) }
   }
 
+  evidence = Evidence(given, aliases)
   merged = targets.merge(given, aliases)
   target_rows = merged.map(target => Row {
     readable: readable.write(target.name),
@@ -27,7 +28,7 @@ pub fn rows(given: [Entry], aliases: Aliases) -> List<Row> {
     readable: "?",
     packed: "?",
     entries: [entry],
-    marks: ["Unreadable: {diagnosis.why_unreadable(entry.text)}."],
+    marks: [evidence.unreadable_mark(entry)],
   })
 
   target_rows + unreadable_rows

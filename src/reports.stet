@@ -7,6 +7,7 @@ import ./explanation
 import ./forms { Form }
 import ./packed
 import ./reconciliation
+import ./slips
 
 // `messages` are for standard error.
 pub data Report { output: Text = "", messages: List<Text> = [], has_problems: Bool = false }
@@ -18,7 +19,9 @@ fn Report.warn_unreadable(edit self, entry: Entry) {
 
 pub fn unreadable_message(entry: Entry) -> Text {
   place: Text = if entry.line_number is some(number) { "line {number}: " } else { "" }
-  printable("{place}can't read \"{entry.text}\": {diagnosis.why_unreadable(entry.text)}.")
+  reason = diagnosis.why_unreadable(entry.text)
+  suggestion = slips.did_you_mean(slips.repairs(entry.text))
+  printable("{place}can't read \"{entry.text}\": {reason}.{suggestion}")
 }
 
 // An unreadable entry prints as ?, so that the output still lines up with the entries.
