@@ -47,6 +47,17 @@ pub fn Aliases.principal(self, designation: Designation) -> Designation {
 
 pub fn Aliases.mentions(self, designation: Designation) -> Bool { @principals.has(designation) }
 
+// An asteroid has one permanent number, which is its principal. This returns any others that the
+// links give it, under that principal.
+pub fn Aliases.other_numbers(self) -> Map<Designation, List<Designation>> {
+  var others = Map<Designation, List<Designation>>()
+  for name, principal in @principals {
+    if name is :numbered(_) and name != principal { others.get_or_insert(principal, []).push(name) }
+  }
+
+  others
+}
+
 fn names_in_sequence(links: [Link]) -> List<Designation> {
   claim every link in links { result.has(link.a) and result.has(link.b) }
 

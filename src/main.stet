@@ -1,6 +1,7 @@
 // The command line, the files and the exit codes. No other module uses a port.
 import cli
 import io
+import time
 import ./alias_list
 import ./entries { Entry }
 import ./forms { Form }
@@ -45,7 +46,7 @@ fn run(command: Command) -> Report {
     :reconcile(list, options) => {
       alias_text: Text = if options.aliases is some(file) { read_text(file.path()) } else { "" }
       aliases = alias_list.parse(alias_text)
-      reports.reconcile(read_list(list?.path()), aliases)
+      reports.reconcile(read_list(list?.path()), aliases, time.date(Clock.now()))
     }
   }
 }

@@ -86,6 +86,27 @@ test "reconcile merges equal and linked targets" with scenarios {
   })
 }
 
+test "reconcile marks likely typing errors, and exits with 1" with scenarios {
+  with_tool(() => {
+    expect run_command("reconcile", input: "1998 SI\n2098 SQ\nK07TF8A\n2007 TA418\n")
+      == CommandResult {
+        exit_code: 1,
+        stdout: """
+          TARGET      PACKED   LISTED AS
+          2007 TA158  K07TF8A  K07TF8A (line 3)
+            ! K07TF8A differs from K07Tf8A, on this list, only by the case of a letter.
+          2007 TA418  K07Tf8A  2007 TA418 (line 4)
+          2098 SQ     K98S00Q  2098 SQ (line 2)
+            ! 2098 SQ is from a half-month that doesn't begin until 2098-09-16.
+          ?           ?        1998 SI (line 1)
+            ! Unreadable: the half-month and order letters skip I. Did you mean 1998 SJ?
+
+          """,
+        stderr: "asteroids: 3 targets, 0 duplicates merged, 2 doubtful, 1 unreadable\n",
+      }
+  })
+}
+
 test "reconcile prints no targets if the alias list is missing or damaged" with scenarios {
   with_tool(() => {
     expect run_command("reconcile -a known", input: "433")

@@ -1,15 +1,28 @@
 // Words the marks on a target list's likely typing errors.
+import time
 import ./aliases { Aliases }
 import ./designation { Designation }
 import ./diagnosis
 import ./entries { Entry }
-import ./slips { Guess }
+import ./readable
+import ./slips { Guess, Slip }
+import ./targets { Target }
 
 // What an entry is judged against.
-pub type Evidence { listed: Set<Designation>, aliases: read Aliases }
+pub type Evidence {
+  listed: Set<Designation>,
+  aliases: read Aliases,
+  other_numbers: Map<Designation, List<Designation>>,
+  today: time.Date,
+}
 
-pub fn Evidence.new(given: [Entry], aliases: Aliases) -> Evidence {
-  Evidence { listed: Set.of(given.filter_map(entry => entry.designation)), aliases }
+pub fn Evidence.new(given: [Entry], aliases: Aliases, today: time.Date) -> Evidence {
+  Evidence {
+    listed: Set.of(given.filter_map(entry => entry.designation)),
+    aliases,
+    other_numbers: aliases.other_numbers(),
+    today,
+  }
 }
 
 fn Evidence.supports(self, guess: Guess) -> Bool {
@@ -21,4 +34,51 @@ pub fn Evidence.unreadable_mark(self, entry: Entry) -> Text {
   supported = guesses.filter(guess => @supports(guess))
   suggestion = slips.did_you_mean(if supported.is_empty() { guesses } else { supported })
   "Unreadable: {diagnosis.why_unreadable(entry.text)}.{suggestion}"
+}
+
+pub fn Evidence.target_marks(self, target: Target) -> List<Text> {
+  var found = List<Text>()
+  if @other_numbers.get(target.name) is some(numbers) {
+    names = numbers.map(number => readable.write(number)).join(", ")
+    found.push("The aliases give this target more than one permanent number: also {names}.")
+  }
+
+  var spellings = Set<Text>()
+  for entry in target.entries {
+    if spellings.has(entry.text) { continue }
+    spellings.add(entry.text)
+
+    typed = entry.designation else panic("a target has only readable entries")
+    if typed is :provisional(p) and p.dates().0 > @today {
+      found.push("{entry.text} is from a half-month that doesn't begin until {p.dates().0}.")
+    }
+
+    found.append(@near_miss_marks(entry.text, typed))
+  }
+
+  found
+}
+
+// A slip can turn one valid designation into another. One that the aliases mention is trusted.
+fn Evidence.near_miss_marks(self, text: Str, typed: Designation) -> List<Text> {
+  if @aliases.mentions(typed) { return [] }
+
+  var found = List<Text>()
+  for slip in Slip.all {
+    if not is_suspicious(slip, typed) { continue }
+    for guess in slip.undo(text).filter(each => @supports(each)) {
+      source = if @listed.has(guess.designation) { "on this list" } else { "in the aliases" }
+      found.push("{text} differs from {guess.text}, {source}, only by {slip.description}.")
+    }
+  }
+
+  found
+}
+
+// Pairs such as (12) and (21), or 2007 TA1 and 2007 TA11, are too common to be worth a mark.
+table is_suspicious(slip: Slip, typed: Designation) -> Bool {
+  :wrong_case or :look_alike | _            => true
+  :swapped                   | :numbered(_) => false
+  :swapped                   | _            => true
+  :extra_character           | _            => false
 }

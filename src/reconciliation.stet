@@ -1,4 +1,5 @@
 // Lays out a night's targets as a table.
+import time
 import unicode
 import ./aliases { Aliases }
 import ./entries { Entry }
@@ -10,18 +11,18 @@ import ./targets
 // `marks` say what looks wrong with the row.
 pub data Row { readable: Text, packed: Text, entries: List<Entry>, marks: List<Text> }
 
-pub fn rows(given: [Entry], aliases: Aliases) -> List<Row> {
+pub fn rows(given: [Entry], aliases: Aliases, today: time.Date) -> List<Row> {
   claim every entry in given {
     any row in result { row.entries.has(entry) }
   }
 
-  evidence = Evidence(given, aliases)
+  evidence = Evidence(given, aliases, today)
   merged = targets.merge(given, aliases)
   target_rows = merged.map(target => Row {
     readable: readable.write(target.name),
     packed: packed.write(target.name),
     entries: target.entries,
-    marks: [],
+    marks: evidence.target_marks(target),
   })
 
   unreadable_rows = given.filter(entry => entry.designation is none).map(entry => Row {

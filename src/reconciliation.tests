@@ -1,7 +1,9 @@
 import ./alias_list
 
+const today = time.Date { year: 2027, month: 1, day: 16 }
+
 fn rows_for(list: Str, alias_text: Str = "") -> List<Row> {
-  rows(entries.from_list(list), alias_list.parse(alias_text))
+  rows(entries.from_list(list), alias_list.parse(alias_text), today)
 }
 
 fn marks_for(list: Str, alias_text: Str = "") -> List<Text> {
@@ -29,4 +31,37 @@ test "a damaged list has each entry in exactly one row" (damage: List<(u16, u8)>
   expect found.flat_map(row => row.entries).filter_map(entry => entry.line_number).sorted()
     == entries.lines(text).map(line => line.number)
   expect format(found).lines().size == 1 + found.size + found.sum(row => row.marks.size)
+}
+
+test "targets that differ only by case are both marked, and stay apart" {
+  expect rows_for("K07Tf8A\nK07TF8A").map(row => (row.packed, row.marks.join(" "))) == [
+    ("K07TF8A", "K07TF8A differs from K07Tf8A, on this list, only by the case of a letter."),
+    ("K07Tf8A", "K07Tf8A differs from K07TF8A, on this list, only by the case of a letter."),
+  ]
+}
+
+test "a near miss of a known designation is marked once" {
+  expect marks_for("O0433\nO0433", "433")
+    == ["O0433 differs from 00433, in the aliases, only by a look-alike character."]
+  expect marks_for("2007 AT418", "K07Tf8A")
+    == ["2007 AT418 differs from 2007 TA418, in the aliases, only by two swapped characters."]
+}
+
+test "ordinary neighbors, and designations that the aliases mention, aren't marked" {
+  expect marks_for("12\n21\n2007 TA1\n2007 TB1\n2007 TA2\n2007 TA11\n2007 TT").is_empty()
+  expect marks_for("A0345\na0345", "100345\n360345").is_empty()
+}
+
+test "a half-month that hasn't begun is marked" {
+  expect marks_for("2026 YZ\n2027 AC\n2027 BD").is_empty()
+  expect marks_for("K27C00A")
+    == ["K27C00A is from a half-month that doesn't begin until 2027-02-01."]
+  expect marks_for("2099 YZ", "2099 YZ").size == 1
+}
+
+test "aliases that link two permanent numbers are marked, where they affect a target" {
+  known = "434 = 1956 PC\n1956 PC = 00433 = 433"
+  expect marks_for(each("433", "434", "1956 PC", "433\n434"), known)
+    == ["The aliases give this target more than one permanent number: also (434)."]
+  expect marks_for("1", known).is_empty()
 }

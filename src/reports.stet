@@ -1,5 +1,6 @@
 // What each command prints.
 import printf
+import time
 import ./aliases { Aliases }
 import ./diagnosis
 import ./entries { Entry }
@@ -64,8 +65,8 @@ pub fn sort(given: [Entry]) -> Report {
   report
 }
 
-pub fn reconcile(given: [Entry], aliases: Aliases) -> Report {
-  rows = reconciliation.rows(given, aliases)
+pub fn reconcile(given: [Entry], aliases: Aliases, today: time.Date) -> Report {
+  rows = reconciliation.rows(given, aliases, today)
   unreadable = given.count(entry => entry.designation is none)
   marked = rows.count(row => not row.marks.is_empty())
   counts = [
