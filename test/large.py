@@ -1,0 +1,66 @@
+#!/usr/bin/env python3
+"""Runs catalog-sized lists through the built program, $PROGRAM.
+
+The expected packed forms come from counting through the alphabets, and not from arithmetic.
+"""
+import os
+import random
+import string
+import subprocess
+from itertools import chain, islice, product
+
+DIGITS = string.digits
+BASE_62 = DIGITS + string.ascii_uppercase + string.ascii_lowercase
+LETTERS = string.ascii_uppercase.replace("I", "")
+
+
+def spelled(*alphabets):
+    return map("".join, product(*alphabets))
+
+
+def numbers(count):
+    forms = chain(spelled(BASE_62, *[DIGITS] * 4), spelled("~", *[BASE_62] * 4))
+    return [(f"({number})", form) for number, form in islice(enumerate(forms), 1, count + 1)]
+
+
+def half_month_of_2007(letter):
+    names = (f"2007 {letter}{order}{cycle or ''}" for cycle in range(700) for order in LETTERS)
+    forms = chain(
+        spelled(["K07" + letter], BASE_62, DIGITS, LETTERS),
+        spelled(["_7" + letter], *[BASE_62] * 4),
+    )
+    return zip(names, forms)
+
+
+def run(arguments, lines, exit_code=0):
+    command = [os.environ["PROGRAM"], *arguments.split()]
+    done = subprocess.run(command, input="\n".join(lines), capture_output=True, text=True)
+    assert done.returncode == exit_code, (arguments, done.returncode, done.stderr[:500])
+    return done.stdout.splitlines()
+
+
+def shuffled(lines):
+    return random.Random(1).sample(lines, len(lines))
+
+
+pairs = numbers(700_000) + [pair for letter in LETTERS[:24] for pair in half_month_of_2007(letter)]
+readable, packed = map(list, zip(*pairs))
+
+assert run("convert", readable) == packed
+assert run("convert", packed) == readable
+
+mixed = [pair[index % 2] for index, pair in enumerate(pairs)]
+assert run("sort", shuffled(mixed)) == mixed
+
+headings = [line for line in run("explain", mixed[::11]) if "packed as" in line]
+assert [heading.split()[-1] for heading in headings] == packed[::11]
+
+# One long chain links every provisional designation to the last number.
+with open("aliases", "w") as file:
+    links = [f"{a} = {b}" for a, b in zip(readable[699_999:], packed[700_000:])]
+    file.write("\n".join(shuffled(links)))
+rows = run("reconcile --aliases aliases", shuffled(readable))[1:]
+assert [tuple(row.split()[:2]) for row in rows] == pairs[:700_000]
+assert rows[-1].count("(line ") == len(links) + 1
+
+assert len(run("reconcile", ["K" * 10_000_000, *readable[:1000]], exit_code=1)) == 1003
