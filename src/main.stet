@@ -60,7 +60,7 @@ fn refuse_aliases(unreadable: [Entry]) -> u8 {
 }
 
 fn main() -> u8 {
-  command = cli.read<Command>("asteroids") catch e { return cli.report(e) }
+  command = cli.read<Command>("asteroids", reject_repeats: true) catch e { return cli.report(e) }
   report = run(command) catch e {
     return match e {
       io.Error(error) => io.report(2, "asteroids: {error}")

@@ -129,6 +129,7 @@ test "a missing list is reported" with scenarios {
 test "help, and a wrong command line" with scenarios {
   with_tool(() => {
     expect run_command("--help").stdout.contains("usage")
+    expect run_command("reconcile -a one -a two").stderr.contains("given twice")
     expect run_command("").exit_code == 2
     expect run_command("convert --to roman 433").exit_code == 2
   })
