@@ -12,3 +12,19 @@
 4. Two targets merge when their designations are equal or my aliases link them, and never otherwise.
 5. No target on my list is lost, even if it can't be read.
 6. A likely typing error is marked, and never corrected for me.
+
+## Other rules that a user would notice
+- Only what can be packed is read: numbers from 1 to 15,396,335, years from 1800 to 2099, and survey numbers from 1000 to 9999. Cycle counts end at 619, or for 2000 to 2061 at order letter L of cycle 591,673. Comets and satellites aren't read.
+- A year before 1925 is written with an A, as in A904 OA. `1904 OA` belongs to an older scheme, and is unreadable.
+- A readable designation needs exactly one space, so `2007TA418` is marked and not merged.
+- Bare digits are a permanent number, even `2007`. Five digits count as packed, so `convert 12345` prints `(12345)`.
+- On the command line, `2007 TA418` needs no quotes.
+- `convert` prints `?` for an unreadable entry. It, `explain` and `sort` give the reason on standard error, and carry on.
+- `sort` keeps duplicates in the order typed, keeps a comment that's beside an entry, and drops other comments and blank lines. `convert` and `reconcile` drop all comments.
+- Surveys sort as P-L, T-1, T-2 and T-3, each by number. Unreadable entries come last, in the order typed, and never merge, even with each other.
+- An alias list with anything unreadable in it is refused whole, with each fault listed. There's at most one alias list, and without one only equal designations merge.
+- Swapped digits in a valid permanent number aren't marked, since pairs such as 12 and 21 are common.
+- Where one of the guesses for an unreadable target is on either list, the guesses that aren't are left out.
+- Whether a half-month has begun goes by today's date in UTC.
+- `reconcile` prints its summary on standard error.
+- Control characters and bytes that aren't UTF-8 are shown as U+FFFD, though `sort` keeps tabs.
