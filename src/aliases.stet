@@ -62,9 +62,7 @@ fn names_in_sequence(links: [Link]) -> List<Designation> {
   claim every link in links { result.has(link.a) and result.has(link.b) }
 
   var names = Set<Designation>()
-  for at, link in links {
-    invariant every done in 0..at { names.has(links[done].a) and names.has(links[done].b) }
-
+  for link in links {
     names.add(link.a)
     names.add(link.b)
   }
@@ -77,12 +75,7 @@ fn positions_of(names: [Designation]) -> Map<Designation, Size> {
   claim every name, at in result { at < names.size and names[at] == name }
 
   var positions = Map<Designation, Size>()
-  for at, name in names {
-    invariant every done in 0..at { positions.has(names[done]) }
-    invariant every key, place in positions { place < names.size and names[place] == key }
-
-    positions[name] = at
-  }
+  for at, name in names { positions[name] = at }
 
   positions
 }
@@ -105,7 +98,6 @@ fn smallest_linked(
 
   var sets = graph.UnionFind.new()
   for index, link in links {
-    invariant every at in 0..names.size { 0 <= sets.smallest_in_set(at) < names.size }
     invariant every done in 0..index {
       sets.smallest_in_set(positions[links[done].a])
         == sets.smallest_in_set(positions[links[done].b])

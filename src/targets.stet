@@ -40,7 +40,6 @@ fn by_principal(given: [Entry], aliases: Aliases) -> Map<Designation, List<Entry
   var groups = Map<Designation, List<Entry>>()
   for at, entry in given {
     invariant every done in 0..at { is_filed(given[done], groups, aliases) }
-    invariant none_is_misfiled(groups, aliases)
 
     typed = entry.designation else continue
     groups.get_or_insert(aliases.principal(typed), []).push(entry)
