@@ -12,7 +12,16 @@ pub fn Form.write(self, designation: Designation) -> Text {
   }
 }
 
-pub fn parse(text: Str) -> Designation? { packed.parse(text) else readable.parse(text) }
+pub fn parse(text: Str) -> Designation? {
+  // Nothing is adjusted to make it fit, and least of all a letter's case.
+  claim if result is some(found) {
+    packed.write(found) == text
+      or readable.write(found) == text
+      or readable.write(found) == "({text})"
+  }
+
+  packed.parse(text) else readable.parse(text)
+}
 
 // This also rules out a readable form that could be taken for another asteroid's packed form.
 pub proof fn either_form_reads_back(form: Form, designation: Designation) {
