@@ -43,6 +43,8 @@ test "targets that differ only by case are both marked, and stay apart" {
 test "a near miss of a known designation is marked once" {
   expect marks_for("O0433\nO0433", "433")
     == ["O0433 differs from 00433, in the aliases, only by a look-alike character."]
+  expect marks_for("O0433", "o0433")
+    == ["O0433 differs from o0433, in the aliases, only by the case of a letter."]
   expect marks_for("2007 AT418", "K07Tf8A")
     == ["2007 AT418 differs from 2007 TA418, in the aliases, only by two swapped characters."]
 }

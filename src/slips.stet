@@ -11,7 +11,8 @@ pub table Slip    | description: Str {
 
 pub data Guess { text: Text, designation: Designation }
 
-const look_alikes: [Str; 6] = ["0Oo", "1Il", "IJ", "2Z", "5S", "8B"]
+// O and o are in separate groups, since one for the other already counts as a wrong case.
+const look_alikes: [Str; 7] = ["0O", "0o", "1Il", "IJ", "2Z", "5S", "8B"]
 const longest_designation = "2061 YL591673".size
 
 // Returns the designations that this one slip would have turned into `text`.

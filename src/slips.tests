@@ -12,6 +12,7 @@ test "one slip" {
   expect suggested(each("2O07 TA418", "2007 TA4l8", "2007 tA418", "2007 TTA418", "0207TA418"))
     == ["2007 TA418"]
   expect suggested(each("k07Tf8A", "KO7Tf8A", "K07T8fA", "K07Tf8AA")) == ["K07Tf8A"]
+  expect suggested("A800 Ao") == ["A800 AO"]
   expect suggested("2007 TI418") == ["2007 TJ418"]
   expect suggested("2007 TA018") == ["2007 TA108", "2007 TA18"]
 }
