@@ -64,8 +64,36 @@ pub fn Designation.sequence_key(self) -> (Int, Int, Int, Int) {
   }
 }
 
+// The true sequence, as README.md and NOTES.md give it. It shares nothing with `sequence_key`, so
+// that a slip in the key can't change what the claims about sorting mean.
 pub spec fn is_before(a: Designation, b: Designation) -> Bool {
-  a.sequence_key() < b.sequence_key()
+  match (a, b) {
+    (:numbered(x), :numbered(y)) => x < y
+    (:provisional(x), :provisional(y)) =>
+      (x.year, x.half_month, x.cycle, x.order) < (y.year, y.half_month, y.cycle, y.order)
+    (:survey(s, x), :survey(t, y)) => (survey_rank(s), x) < (survey_rank(t), y)
+    (:numbered(_), _) | (_, :survey(_, _)) => true
+    else => false
+  }
+}
+
+spec fn survey_rank(survey: Survey) -> Int {
+  match survey {
+    :palomar_leiden => 0
+    :first_trojan => 1
+    :second_trojan => 2
+    :third_trojan => 3
+  }
+}
+
+pub proof fn keys_give_the_true_sequence(a: Designation, b: Designation) {
+  claim (a.sequence_key() < b.sequence_key()) == is_before(a, b)
+}
+
+pub proof fn numbers_come_first_and_surveys_last(a: Designation, b: Designation) {
+  require is_before(a, b)
+  claim if b is :numbered(_) { a is :numbered(_) }
+  claim if a is :survey(_, _) { b is :survey(_, _) }
 }
 
 pub proof fn numbers_sort_by_value(a: Number, b: Number) {
@@ -80,4 +108,20 @@ pub proof fn cycle_sorts_before_order_letter(a: Provisional, b: Provisional) {
 // Otherwise the sequence would depend on the order of the input.
 pub proof fn different_designations_never_tie(a: Designation, b: Designation) {
   claim a == b or is_before(a, b) or is_before(b, a)
+}
+
+// Nothing found in a later half-month comes before something found in an earlier one.
+pub proof fn the_sequence_follows_the_calendar(a: Provisional, b: Provisional) {
+  require a.dates().1 < b.dates().0
+  claim is_before(:provisional(a), :provisional(b))
+}
+
+// Counting a half-month's places skips I, leaves no gap and gives no place twice.
+pub proof fn places_count_through_the_alphabet(a: Provisional, b: Provisional) {
+  claim if a.cycle == 0 and a.order == 'A' { a.place() == 1 }
+  claim (b.place() == a.place() + 1) == match a.order {
+    'H' => b.cycle == a.cycle and b.order == 'J'
+    'Z' => b.cycle == a.cycle + 1 and b.order == 'A'
+    else => b.cycle == a.cycle and b.order == a.order + 1
+  }
 }

@@ -58,6 +58,17 @@ test "sort puts a mixed list in true sequence, and leaves each line as typed" wi
   })
 }
 
+test "sort orders surveys as P-L, T-1, T-2 and T-3, and each by number" with scenarios {
+  sorted = [
+    "~zzzz", "A800 AA", "2099 YZ619", "1000 P-L", "PLS9999", "T1S1000", "9999 T-1", "1000 T-2",
+    "T2S9999", "T3S1000", "9999 T-3",
+  ]
+  with_tool(() => {
+    expect run_command("sort", input: sorted.reversed().join("\n"))
+      == CommandResult { stdout: sorted.join("\n") + "\n" }
+  })
+}
+
 test "sort keeps duplicates, and puts unreadable lines last" with scenarios {
   with_tool(() => {
     sorted = run_command("sort -", input: "zzz\nK07Tf8A\naaa\n2007 TA418\n1\n")
