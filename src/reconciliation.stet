@@ -2,11 +2,14 @@
 import time
 import unicode
 import ./aliases { Aliases }
+import ./designation { is_before }
 import ./entries { Entry }
 import ./marks { Evidence }
 import ./packed
 import ./readable
-import ./targets
+import ./targets { Target }
+
+part proofs/reconciliation
 
 // `marks` say what looks wrong with the row.
 pub data Row { readable: Text, packed: Text, entries: List<Entry>, marks: List<Text> }
@@ -16,23 +19,62 @@ pub fn rows(given: [Entry], aliases: Aliases, today: time.Date) -> List<Row> {
     any row in result { row.entries.has(entry) }
   }
 
+  // Each entry comes as often as it was listed, and no row is made up.
+  claim is_permutation(result.flat_map(row => row.entries), given)
+  claim every row in result { row.entries.size > 0 }
+
+  // TARGET and PACKED both name the asteroid of each entry in the row. An unreadable entry stands
+  // alone, is marked, and is given no name.
+  claim every row in result {
+    every entry in row.entries {
+      if entry.designation is some(typed) {
+        readable.parse(row.readable) == aliases.principal(typed)
+          and packed.parse(row.packed) == aliases.principal(typed)
+      } else {
+        row.readable == "?" and row.packed == "?" and row.entries.size == 1 and row.marks.size > 0
+      }
+    }
+  }
+
+  // The rows are in true sequence, no target comes twice, and unreadable entries come last.
+  claim every later in 0..result.size {
+    every earlier in 0..later {
+      if packed.parse(result[later].packed) is some(second) {
+        packed.parse(result[earlier].packed) is some(first) and is_before(first, second)
+      }
+    }
+  }
+
   evidence = Evidence(given, aliases, today)
   merged = targets.merge(given, aliases)
-  target_rows = merged.map(target => Row {
+  named = merged.map(target => target_row(target, evidence))
+  unreadable = given.filter(entry => entry.designation is none)
+  unnamed = unreadable.map(entry => unreadable_row(entry, evidence))
+
+  proof no_entry_is_lost_or_repeated(given, aliases, merged, named, unnamed)
+  named + unnamed
+}
+
+fn target_row(target: Target, evidence: Evidence) -> Row {
+  claim readable.parse(result.readable) == target.name
+    and packed.parse(result.packed) == target.name
+  claim result.entries == target.entries
+
+  proof readable.reading_undoes_writing(target.name)
+  proof packed.unpacking_undoes_packing(target.name)
+  Row {
     readable: readable.write(target.name),
     packed: packed.write(target.name),
     entries: target.entries,
     marks: evidence.target_marks(target),
-  })
+  }
+}
 
-  unreadable_rows = given.filter(entry => entry.designation is none).map(entry => Row {
-    readable: "?",
-    packed: "?",
-    entries: [entry],
-    marks: [evidence.unreadable_mark(entry)],
-  })
+fn unreadable_row(entry: Entry, evidence: Evidence) -> Row {
+  claim result.readable == "?" and result.packed == "?" and packed.parse(result.packed) is none
+  claim result.entries == [entry] and result.marks.size == 1
 
-  target_rows + unreadable_rows
+  Row { readable: "?", packed: "?", entries: [entry], marks: [evidence.unreadable_mark(entry)] }
 }
 
 pub fn format(table_rows: [Row]) -> Text {

@@ -23,6 +23,11 @@ pub fn merge(given: [Entry], aliases: Aliases) -> List<Target> {
     }
   }
 
+  // Nothing is made up or repeated: a target has just its own entries, in the order typed.
+  claim every target in result {
+    target.entries.size > 0 and target.entries == entries_for(target.name, given, aliases)
+  }
+
   // The targets are in sequence, and none comes twice.
   claim every later in 0..result.size {
     every earlier in 0..later { is_before(result[earlier].name, result[later].name) }
@@ -33,13 +38,24 @@ pub fn merge(given: [Entry], aliases: Aliases) -> List<Target> {
   names.map(name => Target { name, entries: groups[name] })
 }
 
+pub spec fn entries_for(name: Designation, given: [Entry], aliases: Aliases) -> [Entry] {
+  given.filter(entry => entry.designation is some(typed) and aliases.principal(typed) == name)
+}
+
 fn by_principal(given: [Entry], aliases: Aliases) -> Map<Designation, List<Entry>> {
   claim every entry in given { is_filed(entry, result, aliases) }
   claim none_is_misfiled(result, aliases)
+  claim every name, group in result {
+    group.size > 0 and group == entries_for(name, given, aliases)
+  }
 
   var groups = Map<Designation, List<Entry>>()
   for at, entry in given {
     invariant every done in 0..at { is_filed(given[done], groups, aliases) }
+    invariant every _, group in groups { group.size > 0 }
+    invariant every name: Designation {
+      (groups.get(name) else []) == entries_for(name, given[..at], aliases)
+    }
 
     typed = entry.designation else continue
     groups.get_or_insert(aliases.principal(typed), []).push(entry)

@@ -1,0 +1,67 @@
+// Why the rows hold each entry exactly as often as it was listed.
+part of reconciliation
+
+proof fn no_entry_is_lost_or_repeated(
+  given: [Entry],
+  aliases: Aliases,
+  merged: [Target],
+  named: [Row],
+  unnamed: [Row],
+) {
+  spec unreadable = given.filter(entry => entry.designation is none)
+
+  require every entry in given {
+    entry.designation is none or has_target(entry, merged, aliases)
+  }
+
+  require are_distinct_targets(merged, given, aliases)
+  require named.size == merged.size, every at, row in named { row.entries == merged[at].entries }
+  require unnamed.size == unreadable.size
+  require every at, row in unnamed { row.entries == [unreadable[at]] }
+
+  claim is_permutation((named + unnamed).flat_map(row => row.entries), given)
+
+  flat_map_join(named, unnamed, row => row.entries)
+  flat_map_same(named, row => row.entries, merged, target => target.entries)
+  flat_map_same(unnamed, row => row.entries, unreadable, entry => [entry])
+  prove unnamed.flat_map(row => row.entries) == unreadable
+  prove every entry: Entry {
+    (merged.flat_map(target => target.entries) + unreadable).count_of(entry)
+      == given.count_of(entry)
+  } by {
+    counted_in_its_own_target(entry, merged, given, aliases)
+    count_of_concat(merged.flat_map(target => target.entries), unreadable, entry)
+    prove unreadable.count_of(entry)
+      == if entry.designation is none { given.count_of(entry) } else { 0 }
+    cases given.has(entry)
+  }
+}
+
+spec fn has_target(entry: Entry, merged: [Target], aliases: Aliases) -> Bool {
+  entry.designation is some(typed)
+    and any target in merged { target.name == aliases.principal(typed) }
+}
+
+spec fn are_distinct_targets(merged: [Target], given: [Entry], aliases: Aliases) -> Bool {
+  every at, target in merged {
+    target.entries == targets.entries_for(target.name, given, aliases)
+      and every earlier in 0..at { merged[earlier].name != target.name }
+  }
+}
+
+proof fn counted_in_its_own_target(
+  entry: Entry,
+  merged: [Target],
+  given: [Entry],
+  aliases: Aliases,
+) {
+  require are_distinct_targets(merged, given, aliases)
+  claim merged.flat_map(target => target.entries).count_of(entry)
+    == if has_target(entry, merged, aliases) { given.count_of(entry) } else { 0 }
+
+  if merged.last() is some(last) {
+    spec others = merged[..merged.size - 1]
+    counted_in_its_own_target(entry, others, given, aliases)
+    count_of_concat(others.flat_map(target => target.entries), last.entries, entry)
+  }
+}
