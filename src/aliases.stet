@@ -1,6 +1,6 @@
 // Works out which designations name the same asteroid, by following links in either direction.
 import graph
-import ./designation { Designation }
+import ./designation { Designation, is_before }
 
 pub data Link { a: Designation, b: Designation }
 
@@ -17,6 +17,14 @@ pub fn Aliases.new(links: [Link]) -> Aliases {
     if no_link_leaves(links, group) {
       every each: Designation { group.has(result.principal(each)) == group.has(each) }
     }
+  }
+
+  // So a principal is one of its own chain, and nothing in that chain comes before it.
+  claim every each: Designation { not is_before(each, result.principal(each)) }
+
+  // Only what the links name is vouched for.
+  claim every each: Designation {
+    result.mentions(each) == any link in links { link.a == each or link.b == each }
   }
 
   // With the names numbered in sequence, the smallest number in a set is its principal's.
@@ -60,6 +68,13 @@ pub fn Aliases.other_numbers(self) -> Map<Designation, List<Designation>> {
 
 fn names_in_sequence(links: [Link]) -> List<Designation> {
   claim every link in links { result.has(link.a) and result.has(link.b) }
+  claim every name in result {
+    any link in links { link.a == name or link.b == name }
+  }
+
+  claim every later in 0..result.size {
+    every earlier in 0..later { is_before(result[earlier], result[later]) }
+  }
 
   var names = Set<Designation>()
   for link in links {
@@ -88,7 +103,7 @@ fn smallest_linked(
 ) -> List<Size> {
   proved require every link in links { positions.has(link.a) and positions.has(link.b) }
   proved require every name, at in positions { at < names.size and names[at] == name }
-  claim result.size == names.size and every root in result { root < names.size }
+  claim result.size == names.size and every at, root in result { root <= at }
   claim every link in links { result[positions[link.a]] == result[positions[link.b]] }
   claim every group: Set<Designation> {
     if no_link_leaves(links, group) {
