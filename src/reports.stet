@@ -7,8 +7,11 @@ import ./entries { Entry }
 import ./explanation
 import ./forms { Form }
 import ./packed
+import ./readable
 import ./reconciliation
 import ./slips
+
+part proofs/reports
 
 // `messages` are for standard error.
 pub data Report { output: Text = "", messages: List<Text> = [], has_problems: Bool = false }
@@ -27,18 +30,60 @@ pub fn unreadable_message(entry: Entry) -> Text {
 
 // An unreadable entry prints as ?, so that the output still lines up with the entries.
 pub fn convert(given: [Entry], to: Form?) -> Report {
+  // There's one line for each entry, and it reads back as the asteroid that was typed.
+  claim result.output.lines().size == given.size
+  claim every at, line in result.output.lines() { forms.parse(line) == given[at].designation }
+
+  // It's in the form that was asked for, or else in the one that wasn't typed.
+  claim every at, line in result.output.lines() { is_converted(line, given[at], to) }
+
+  claim result.messages.size == given.count(entry => entry.designation is none)
+  claim result.has_problems == any entry in given { entry.designation is none }
+
   var report = Report {}
-  for entry in given {
-    if entry.designation is some(found) {
-      other_form: Form = if packed.parse(entry.text) is none { :packed } else { :readable }
-      report.output.add("{(to else other_form).write(found)}\n")
-    } else {
-      report.output.add("?\n")
-      report.warn_unreadable(entry)
+  spec var printed: [Text] = []
+  for at, entry in given {
+    invariant report.output.bytes == as_lines(printed) and printed.size == at
+    invariant every done, line in printed {
+      is_converted(line, given[done], to)
+        and is_plain(line)
+        and forms.parse(line) == given[done].designation
     }
+
+    invariant report.messages.size == given[..at].count(each => each.designation is none)
+    invariant report.has_problems == any each in given[..at] { each.designation is none }
+
+    line = converted(entry, to)
+    report.output.add("{line}\n")
+    spec printed = printed + [line]
+    if entry.designation is none { report.warn_unreadable(entry) }
   }
 
+  proof lines_read_back(printed)
   report
+}
+
+spec fn is_converted(line: Str, entry: Entry, to: Form?) -> Bool {
+  typed = entry.designation else return line == "?"
+  wants_packed = if to is some(form) { form == :packed } else { packed.parse(entry.text) is none }
+  if wants_packed {
+    packed.parse(line) == typed
+  } else {
+    readable.parse(line) == typed and packed.parse(line) is none
+  }
+}
+
+fn converted(entry: Entry, to: Form?) -> Text {
+  claim forms.parse(result) == entry.designation and is_converted(result, entry, to)
+  claim is_plain(result)
+
+  found = entry.designation else return "?"
+  other_form: Form = if packed.parse(entry.text) is none { :packed } else { :readable }
+  form = to else other_form
+  proof forms.either_form_reads_back(form, found)
+  proof packed.unpacking_undoes_packing(found)
+  proof readable.reading_undoes_writing(found)
+  form.write(found)
 }
 
 pub fn explain(given: [Entry]) -> Report {
