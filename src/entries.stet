@@ -66,6 +66,8 @@ pub fn in_sequence(given: [Entry]) -> List<Entry> {
     }
   }
 
+  claim keeps_ties(result, given, (a, b) => not may_precede(b.designation, a.designation))
+
   given.sorted_by(entry => match entry.designation {
     some(found) => (false, found.sequence_key())
     none => (true, (0, 0, 0, 0))

@@ -59,6 +59,20 @@ fn refuse_aliases(unreadable: [Entry]) -> u8 {
   2
 }
 
+fn print_report(report: Report) -> u8 {
+  // Exit codes 0 and 1 both mean that the whole output was written.
+  claim if result <= 1 {
+    io.printed() == report.output and (result == 1) == report.has_problems
+  }
+
+  io.with_stdout(add => add(report.output)) catch e {
+    return io.report(3, "asteroids: the output is incomplete: {e}")
+  }
+
+  for message in report.messages { io.print_error("asteroids: {message}") }
+  if report.has_problems { 1 } else { 0 }
+}
+
 fn main() -> u8 {
   command = cli.read<Command>("asteroids", reject_repeats: true) catch e { return cli.report(e) }
   report = run(command) catch e {
@@ -68,10 +82,5 @@ fn main() -> u8 {
     }
   }
 
-  io.with_stdout(add => add(report.output)) catch e {
-    return io.report(3, "asteroids: the output is incomplete: {e}")
-  }
-
-  for message in report.messages { io.print_error("asteroids: {message}") }
-  if report.has_problems { 1 } else { 0 }
+  print_report(report)
 }

@@ -21,6 +21,11 @@ fn Report.warn_unreadable(edit self, entry: Entry) {
   @has_problems = true
 }
 
+spec fn warns_of_each_unreadable(report: Report, given: [Entry]) -> Bool {
+  unreadable = given.count(entry => entry.designation is none)
+  report.messages.size == unreadable and report.has_problems == (unreadable > 0)
+}
+
 pub fn unreadable_message(entry: Entry) -> Text {
   place: Text = if entry.line_number is some(number) { "line {number}: " } else { "" }
   reason = diagnosis.why_unreadable(entry.text)
@@ -37,8 +42,7 @@ pub fn convert(given: [Entry], to: Form?) -> Report {
   // It's in the form that was asked for, or else in the one that wasn't typed.
   claim every at, line in result.output.lines() { is_converted(line, given[at], to) }
 
-  claim result.messages.size == given.count(entry => entry.designation is none)
-  claim result.has_problems == any entry in given { entry.designation is none }
+  claim warns_of_each_unreadable(result, given)
 
   var report = Report {}
   spec var printed: [Text] = []
@@ -50,8 +54,7 @@ pub fn convert(given: [Entry], to: Form?) -> Report {
         and forms.parse(line) == given[done].designation
     }
 
-    invariant report.messages.size == given[..at].count(each => each.designation is none)
-    invariant report.has_problems == any each in given[..at] { each.designation is none }
+    invariant warns_of_each_unreadable(report, given[..at])
 
     line = converted(entry, to)
     report.output.add("{line}\n")
@@ -87,8 +90,12 @@ fn converted(entry: Entry, to: Form?) -> Text {
 }
 
 pub fn explain(given: [Entry]) -> Report {
+  claim warns_of_each_unreadable(result, given)
+
   var report = Report {}
-  for entry in given {
+  for at, entry in given {
+    invariant warns_of_each_unreadable(report, given[..at])
+
     if entry.designation is some(found) {
       if not report.output.is_empty() { report.output.add("\n") }
       report.output.add(explanation.explain(found))
@@ -101,16 +108,38 @@ pub fn explain(given: [Entry]) -> Report {
 }
 
 pub fn sort(given: [Entry]) -> Report {
+  // There's one line for each entry, in sequence, whatever its comment holds.
+  claim result.output.bytes.line_list()
+    == entries.in_sequence(given).map(entry => printable(entry.with_comment).bytes)
+  claim warns_of_each_unreadable(result, given)
+
+  sorted = entries.in_sequence(given)
   var report = Report {}
-  for entry in entries.in_sequence(given) {
-    report.output.add("{printable(entry.with_comment)}\n")
+  spec var printed: [Text] = []
+  for at, entry in sorted {
+    invariant report.output.bytes == as_lines(printed) and printed.size == at
+    invariant every done, line in printed {
+      line == printable(sorted[done].with_comment) and not line.has('\n') and not line.has('\r')
+    }
+
+    invariant warns_of_each_unreadable(report, sorted[..at])
+
+    line = printable(entry.with_comment)
+    report.output.add("{line}\n")
+    spec printed = printed + [line]
     if entry.designation is none { report.warn_unreadable(entry) }
   }
 
+  proof lines_read_back(printed)
   report
 }
 
 pub fn reconcile(given: [Entry], aliases: Aliases, today: time.Date) -> Report {
+  // A mark is never passed off as a clean list, and nor is an unreadable entry.
+  claim result.has_problems
+    == any row in reconciliation.rows(given, aliases, today) { row.marks.size > 0 }
+  claim if any entry in given { entry.designation is none } { result.has_problems }
+
   rows = reconciliation.rows(given, aliases, today)
   unreadable = given.count(entry => entry.designation is none)
   marked = rows.count(row => not row.marks.is_empty())
@@ -129,5 +158,7 @@ pub fn reconcile(given: [Entry], aliases: Aliases, today: time.Date) -> Report {
 
 // Replaces the control characters that a terminal would act on, apart from tabs.
 fn printable(text: Str) -> Text {
+  claim every byte in result.bytes { byte == '\t' or (byte >= ' ' and byte != 127) }
+
   text.split('\t').map(part => printf.replace_control_chars(part)).join("\t")
 }
