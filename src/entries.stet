@@ -3,6 +3,8 @@ import unicode
 import ./designation { Designation, is_before }
 import ./forms
 
+part proofs/entries
+
 // A line that holds more than a comment. `text` is the part before any #.
 pub data Line { number: Int, text: Str, whole: Str }
 
@@ -20,10 +22,29 @@ pub fn Entry.new(line_number: Int?, text: Str, with_comment: Str) -> Entry {
   Entry { line_number, text, with_comment, designation: forms.parse(text) }
 }
 
-// A CR by itself ends a line too, or else a comment could hide the targets that follow it.
 pub fn lines(list: Str) -> List<Line> {
+  // Every line with something before its comment is kept, and no other.
+  claim every at, typed in split_lines(list) {
+    content(typed).is_empty() or any line in result { line.number == at + 1 }
+  }
+
+  claim every line in result { is_from(line, split_lines(list)) }
+  claim every later in 0..result.size {
+    every earlier in 0..later { result[earlier].number < result[later].number }
+  }
+
+  all = split_lines(list)
   var found = List<Line>()
-  for index, line in list.lines().flat_map(each => each.split('\r').list()) {
+  for index, line in all {
+    invariant every at in 0..index {
+      content(all[at]).is_empty() or any each in found { each.number == at + 1 }
+    }
+
+    invariant every each in found { each.number <= index and is_from(each, all) }
+    invariant every later in 0..found.size {
+      every earlier in 0..later { found[earlier].number < found[later].number }
+    }
+
     text = unicode.trim(line.cut('#').0)
     if not text.is_empty() {
       found.push(Line { number: index + 1, text, whole: unicode.trim(line) })
@@ -33,7 +54,59 @@ pub fn lines(list: Str) -> List<Line> {
   found
 }
 
+spec fn content(line: Str) -> Str { unicode.trim(line[..line.find_or_end('#')]) }
+
+spec fn is_from(line: Line, all: [Str]) -> Bool {
+  typed = all.get(line.number - 1) else return false
+  line.text.size > 0 and line.text == content(typed) and line.whole == unicode.trim(typed)
+}
+
+// A CR by itself ends a line too, or else a comment could hide the targets that follow it.
+fn split_lines(list: Str) -> List<Str> {
+  claim result == typed_lines(without_bom(list)) + if list.ends_with("\r") { [""] } else { [] }
+
+  spec whole_lines = without_bom(list).line_list()
+  proof lines_skip_a_bom(list)
+  proof splitting_twice_finds_the_lines(without_bom(list))
+
+  var found = List<Str>()
+  for at, line in list.lines() {
+    invariant found == whole_lines[..at].flat_map(each => each.parts('\r'))
+
+    found.extend(line.split('\r').list())
+  }
+
+  found
+}
+
+spec fn without_bom(list: [u8]) -> [u8] {
+  if list.starts_with("\u{feff}") { list[3..] } else { list }
+}
+
+spec fn typed_lines(list: [u8]) -> [[u8]] {
+  decreases list.size
+
+  if list.size == 0 { return [] }
+  end = list.find_where(byte => byte == '\n' or byte == '\r') else return [list]
+  is_crlf = list[end] == '\r' and list.get(end + 1) == '\n'
+  [list[..end]] + typed_lines(list[end + if is_crlf { 2 } else { 1 }..])
+}
+
 pub fn from_list(list: Str) -> List<Entry> {
+  claim result.size == lines(list).size
+  claim every at, line in lines(list) {
+    result[at].line_number == line.number
+      and result[at].text == line.text
+      and result[at].with_comment == line.whole
+  }
+
+  // A line that holds just a designation, up to any comment, is read as that designation.
+  claim every at, typed in split_lines(list) {
+    if forms.parse(typed[..typed.find_or_end('#')]) is some(meant) {
+      any entry in result { entry.line_number == at + 1 and entry.designation == meant }
+    }
+  }
+
   lines(list).map(line => Entry(line.number, line.text, line.whole))
 }
 

@@ -1,3 +1,5 @@
+import ./forms { Form }
+
 test "comments and blank lines are skipped, whatever ends the lines" {
   list = ["# tonight", "", " 433\t# Eros", "oops\u{a0}", "K07Tf8A"].join(each("\n", "\r\n", "\r"))
   found = from_list(list)
@@ -13,4 +15,51 @@ test "a designation that the shell split is joined again, even with a slip in it
 
 test "a number isn't joined to a packed form" {
   expect from_arguments(["2007", each("PLS2040", "K07Tf8A", "k07tf8a", "A0345", "")]).size == 2
+}
+
+type Blank = none_at_all | space | tab | no_break_space
+type Ending = lf | crlf | cr
+type Content = designation(Designation, Form) | oops | nothing
+data TypedLine { before: Blank, content: Content, after: Blank, has_comment: Bool, ending: Ending }
+
+table blank_text(blank: Blank) -> Str {
+  :none_at_all    => ""
+  :space          => " "
+  :tab            => "\t"
+  :no_break_space => "\u{a0}"
+}
+
+table ending_text(ending: Ending) -> Str {
+  :lf   => "\n"
+  :crlf => "\r\n"
+  :cr   => "\r"
+}
+
+test "a list that's built from values reads back as them" (typed: List<TypedLine>) {
+  var list = "", expected = List<(Int?, Text, Designation?)>()
+  for at, line in typed {
+    (text, meant): (Text, Designation?) = match line.content {
+      :designation(found, form) => (form.write(found), found)
+      :oops => ("o ps", none)
+      :nothing => ("", none)
+    }
+
+    if text != "" { expected.push((at + 1, text, meant)) }
+
+    comment = if line.has_comment { "#433 # 1" } else { "" }
+    whole = "{blank_text(line.before)}{text}{blank_text(line.after)}{comment}"
+
+    // An empty line's LF would join the CR before it, to make one ending.
+    if list.ends_with("\r") and whole == "" { list.add(" ") }
+    list.add("{whole}{ending_text(line.ending)}")
+  }
+
+  expect from_list(each("", "\u{feff}") + list.trim_suffix(each("", "\n")))
+      .map(entry => (entry.line_number, entry.text, entry.designation))
+    == expected
+}
+
+test "nothing but LF and CR ends a line" {
+  found = from_list("1{each("\u{b}", "\u{c}", "\u{85}", "\u{2028}", ",", " ")}2")
+  expect found.size == 1 and found[0].designation is none
 }
