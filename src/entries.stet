@@ -111,9 +111,34 @@ pub fn from_list(list: Str) -> List<Entry> {
 }
 
 pub fn from_arguments(arguments: [Text]) -> List<Entry> {
+  // Nothing that was typed is dropped, changed or moved.
+  claim spaced(result.map(entry => entry.text)) == spaced(trimmed(arguments))
+
+  // A readable argument is an entry by itself, unless it could be a year and the next can't be
+  // read.
+  claim every at, text in trimmed(arguments) {
+    if stands_alone(trimmed(arguments), at) {
+      any entry in result { entry.text == text }
+    }
+  }
+
+  // A designation that the shell split is one entry, so its year doesn't pass for a number.
+  claim every at in 1..arguments.size {
+    every whole: Text {
+      if is_split_at(trimmed(arguments), at, whole) {
+        any entry in result { entry.text == whole }
+      }
+    }
+  }
+
+  typed = trimmed(arguments)
   var texts = List<Text>()
-  for argument in arguments {
-    text = unicode.trim(argument)
+  for at, text in typed {
+    invariant spaced(texts) == spaced(typed[..at])
+    invariant are_gathered(texts, typed, at)
+
+    proof split_designations_are_recognized(typed, at)
+
     if texts.last() is some(previous) and is_split_designation(previous, text) {
       texts[texts.size - 1].add(" {text}")
     } else {
@@ -122,6 +147,22 @@ pub fn from_arguments(arguments: [Text]) -> List<Entry> {
   }
 
   texts.map(text => Entry(none, text, text))
+}
+
+fn trimmed(arguments: [Text]) -> List<Text> { arguments.map(argument => unicode.trim(argument)) }
+
+spec fn spaced(texts: [Text]) -> [u8] { texts.flat_map(text => text.bytes + [' ']) }
+
+spec fn stands_alone(typed: [Text], at: Size) -> Bool {
+  text = typed.get(at) else return false
+  is_followed_by_unreadable = typed.get(at + 1) is some(next) and forms.parse(next) is none
+  forms.parse(text) is not none and not (text.size == 4 and is_followed_by_unreadable)
+}
+
+spec fn is_split_at(typed: [Text], at: Size, whole: Text) -> Bool {
+  0 < at < typed.size
+    and whole.bytes == typed[at - 1].bytes + [' '] + typed[at].bytes
+    and forms.parse(whole) is not none
 }
 
 // Without quotes, a shell splits 2007 TA418 in two, and the year would pass for a permanent number.

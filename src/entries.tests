@@ -17,6 +17,26 @@ test "a number isn't joined to a packed form" {
   expect from_arguments(["2007", each("PLS2040", "K07Tf8A", "k07tf8a", "A0345", "")]).size == 2
 }
 
+test "an unreadable argument is joined only to one that could be a year" {
+  found = from_arguments(["433", "Eros", "1566", "Icarus", "Eros", "2007", "T", " 1 "])
+  expect found.map(entry => entry.text) == ["433", "Eros", "1566 Icarus", "Eros", "2007", "T", "1"]
+}
+
+test "designations read the same with or without quotes" (typed: List<(Designation, Form, Bool)>) {
+  var arguments = List<Text>()
+  for (meant, form, is_quoted) in typed {
+    text = form.write(meant)
+    if is_quoted {
+      arguments.push(text)
+    } else {
+      for word in text.split(' ') { arguments.push(word) }
+    }
+  }
+
+  expect from_arguments(arguments).map(entry => entry.designation)
+    == typed.map(each => some(each.0))
+}
+
 type Blank = none_at_all | space | tab | no_break_space
 type Ending = lf | crlf | cr
 type Content = designation(Designation, Form) | oops | nothing
