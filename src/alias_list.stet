@@ -1,22 +1,94 @@
 // Reads an alias list, in which each line has one asteroid's designations, with = between them.
 import unicode
 import ./aliases { Aliases, Link }
-import ./entries { Entry }
+import ./designation { Designation, is_before }
+import ./entries { Entry, Line }
+import ./forms
 
 pub data UnreadableAliases { unreadable: List<Entry> }
 
 // One unreadable alias fails the whole list, since skipping it could leave duplicates unmerged.
 pub fn parse(list: Str) -> Aliases {
-  var links = List<Link>(), unreadable = List<Entry>()
-  for line in entries.lines(list) {
-    parts = line.text.split('=').map(part => Entry(line.number, unicode.trim(part), part))
-    unreadable.extend(parts.filter(part => part.designation is none))
+  spec all = entries.lines(list)
+  claim fails == any line in all { has_unreadable(line) }
 
-    // The first is linked to itself too, so that a designation by itself is known.
-    names = parts.filter_map(part => part.designation)
-    for name in names { links.push(Link { a: names[0], b: name }) }
+  // The designations on one line are one asteroid.
+  claim if succeeds {
+    every line in all {
+      every a: Designation, b: Designation {
+        if names(line, a) and names(line, b) { result.principal(a) == result.principal(b) }
+      }
+    }
+  }
+
+  // If no line names something inside a group and something outside it, the two are never merged.
+  claim if succeeds {
+    every group: Set<Designation> {
+      if no_line_leaves(all, group) {
+        every each: Designation { group.has(result.principal(each)) == group.has(each) }
+      }
+    }
+  }
+
+  claim if succeeds {
+    every each: Designation {
+      not is_before(each, result.principal(each))
+        and result.mentions(each) == any line in all { names(line, each) }
+    }
+  }
+
+  var links = List<Link>(), unreadable = List<Entry>()
+  for at, line in entries.lines(list) {
+    invariant unreadable.is_empty() == not any done in 0..at { has_unreadable(all[done]) }
+    invariant every link in links {
+      any done in 0..at { names(all[done], link.a) and names(all[done], link.b) }
+    }
+
+    invariant every done in 0..at { is_linked(all[done], links) }
+
+    parts = parts_of(line)
+    unreadable.extend(parts.filter(part => part.designation is none))
+    links.append(links_between(line, parts))
   }
 
   if not unreadable.is_empty() { fail UnreadableAliases { unreadable } }
   Aliases(links)
+}
+
+spec fn meanings(line: Line) -> [Designation?] {
+  line.text.split('=').remaining().map(part => forms.parse(unicode.trim(part)))
+}
+
+spec fn names(line: Line, designation: Designation) -> Bool { meanings(line).has(designation) }
+spec fn has_unreadable(line: Line) -> Bool { meanings(line).has(none) }
+
+spec fn no_line_leaves(all: [Line], group: Set<Designation>) -> Bool {
+  every line in all {
+    every a: Designation, b: Designation {
+      if names(line, a) and names(line, b) { group.has(a) == group.has(b) }
+    }
+  }
+}
+
+spec fn is_linked(line: Line, links: [Link]) -> Bool {
+  a = meanings(line)[0] else return true
+  every b: Designation {
+    if names(line, b) { links.has(Link { a, b }) }
+  }
+}
+
+fn parts_of(line: Line) -> List<Entry> {
+  claim result.map(part => part.designation) == meanings(line)
+
+  line.text.split('=').map(part => Entry(line.number, unicode.trim(part), part))
+}
+
+// The first is linked to itself too, so that a designation by itself is known.
+fn links_between(line: Line, parts: [Entry]) -> List<Link> {
+  proved require parts.map(part => part.designation) == meanings(line)
+  claim every link in result { names(line, link.a) and names(line, link.b) }
+  claim is_linked(line, result)
+
+  found = parts.filter_map(part => part.designation)
+  found.map(name => Link { a: found[0], b: name })
 }
