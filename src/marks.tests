@@ -1,0 +1,163 @@
+// The marks, against a model that compares two spellings, where the code undoes slips in one.
+import ./alias_list
+import ./designation { Provisional }
+import ./entries
+import ./forms { Form }
+import ./reconciliation
+
+// Every half-month has begun by this date.
+const far_future = time.Date { year: 2100, month: 1, day: 1 }
+const look_alike_pairs: [Str; 9] = ["0O", "0o", "1I", "1l", "Il", "IJ", "2Z", "5S", "8B"]
+
+fn marks_by_row(list: [Text], known: [Text], today: time.Date = far_future) -> List<List<Text>> {
+  aliases = alias_list.parse(known.join("\n"))
+  reconciliation.rows(entries.from_list(list.join("\n")), aliases, today).map(row => row.marks)
+}
+
+fn spellings(meant: Designation) -> List<Text> {
+  var all: List<Text> = [Form.readable.write(meant), Form.packed.write(meant)]
+  if meant is :numbered(number) { _ = all.push_unique("{number}") }
+  all
+}
+
+fn slip_between(a: Str, b: Str) -> Text? {
+  if a.size != b.size { return none }
+  var differences = List<Int>()
+  for at in 0..a.size {
+    if a[at] != b[at] { differences.push(at) }
+  }
+
+  match differences {
+    [at] if a.equals_no_case_ascii(b) => "the case of a letter"
+    [at] if look_alike_pairs.any(pair => pair.has(a[at]) and pair.has(b[at])) =>
+      "a look-alike character"
+    [at, next] if next == at + 1 and a[at] == b[next] and a[next] == b[at] =>
+      "two swapped characters"
+    else => none
+  }
+}
+
+// Returns the marks that a readable `text` should get, in no particular order.
+fn near_misses(text: Str, listed: [Designation], known: [Designation]) -> List<Text> {
+  typed = forms.parse(text) else panic("not a designation")
+  if known.has(typed) { return [] }
+
+  var expected = List<Text>()
+  for other in listed + known {
+    source = if listed.has(other) { "on this list" } else { "in the aliases" }
+    for spelling in spellings(other) {
+      slip = slip_between(text, spelling) else continue
+      if typed is :numbered(_) and slip == "two swapped characters" { continue }
+      _ = expected.push_unique("{text} differs from {spelling}, {source}, only by {slip}.")
+    }
+  }
+
+  expected
+}
+
+// Each of `known` is on a line by itself, so only equal designations merge.
+fn expect_just_the_near_misses(list: [Text], known: [Text]) {
+  listed = list.filter_map(text => forms.parse(text))
+  vouched = known.filter_map(text => forms.parse(text))
+  expected = Set.of(listed).keys().sorted_by(name => name.sequence_key()).map(name => {
+    typed = Set.of(list.filter(text => forms.parse(text) == name)).keys()
+    typed.flat_map(text => near_misses(text, listed, vouched)).sorted()
+  })
+
+  expect marks_by_row(list, known).map(found => found.sorted()) == expected
+}
+
+// Returns all that one character's change, loss or doubling, or any one swap, makes of `text`.
+fn variants(text: Str) -> List<Text> {
+  var all = Set<Text>()
+  for at in 0..text.size {
+    (before, here, after) = (text[..at], text[at..at + 1], text[at + 1..])
+    for other in "0123456789ABCDEFGHIJKLMNOPQRSTUVWXYZabcdefghijklmnopqrstuvwxyz~_".chars {
+      all.add("{before}{other}{after}")
+    }
+
+    all.add(before + after)
+    all.add("{before}{here}{here}{after}")
+    for far in 0..after.size {
+      all.add("{before}{after[far..far + 1]}{after[..far]}{here}{after[far + 1..]}")
+    }
+  }
+
+  all.keys().filter(each => each != text and each.trim() == each)
+}
+
+fn readable_variants(text: Str) -> List<Text> {
+  variants(text).filter(each => forms.parse(each) is not none)
+}
+
+test "each look-alike pair is marked, both ways round and on either list" {
+  pair = each("0O", "0o", "1I", "1l", "Il", "IJ", "2Z", "5S", "8B")
+  (before, after) = each(("", "0433"), ("~AZ", "z"), ("K07T", "8A"), ("_QC000", ""))
+  (one, other) = ("{before}{pair[..1]}{after}", "{before}{pair[1..]}{after}")
+  (typed, meant) = each((one, other), (other, one))
+
+  expect marks_by_row([typed], [meant])
+    == [["{typed} differs from {meant}, in the aliases, only by a look-alike character."]]
+  expect marks_by_row([typed, meant], [meant]).flat_map(found => found)
+    == ["{typed} differs from {meant}, on this list, only by a look-alike character."]
+}
+
+test "a valid target is marked just if it's a near miss" (meant: Designation) {
+  for spelling in spellings(meant) {
+    neighbors = readable_variants(spelling)
+    for typed in neighbors { expect_just_the_near_misses([typed], [spellings(meant)[0]]) }
+  }
+}
+
+type Place = list | aliases | both
+
+test "a list of close neighbors has just the marks that it should" (
+  first: Designation,
+  steps: List<(u8, u16, Place)>,
+) {
+  var all: List<Text> = spellings(first), list = List<Text>(), known = List<Text>()
+  for (from, choice, place) in steps.first_items(12) {
+    start = all[Int(from) % all.size]
+    near = readable_variants(start)
+      .filter(each => choice % 4 == 0 or slip_between(start, each) is not none)
+    text = if near.is_empty() { start } else { near[Int(choice / 4) % near.size] }
+    all.extend(spellings(forms.parse(text) else panic("not a designation")))
+    if place != :aliases { list.push(text) }
+    if place != :list { known.push(text) }
+  }
+
+  expect_just_the_near_misses(list + [all[0]], known)
+}
+
+test "every neighbor of a sample of each spelling is marked just if it's a near miss" {
+  meant = each(
+    "(1258)",
+    "50812",
+    "I1085",
+    "~0oIl",
+    "~1J2Z",
+    "A901 BS25",
+    "2015 YB",
+    "2018 SZ52",
+    "I98BI0S",
+    "J52Sl1Z",
+    "_1SoO8B",
+    "1258 T-1",
+    "T2S1058",
+  )
+  for typed in readable_variants(meant) {
+    expect_just_the_near_misses([typed], [meant])
+    expect_just_the_near_misses([typed, meant], [])
+  }
+}
+
+test "a half-month is marked until the day that it begins" (p: Provisional, form: Form) {
+  index = "ABCDEFGHJKLMNOPQRSTUVWXY".find(p.half_month) else panic("not a half-month")
+  first = time.Date { year: p.year, month: index / 2 + 1, day: if index % 2 == 0 { 1 } else { 16 } }
+  typed = form.write(:provisional(p))
+  known = each<List<Text>>([], [typed])
+
+  expect marks_by_row([typed], known, first) == [[]]
+  expect marks_by_row([typed], known, first.plus_days(-1) else panic("no such date"))
+    == [["{typed} is from a half-month that doesn't begin until {first}."]]
+}
