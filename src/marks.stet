@@ -31,7 +31,14 @@ fn Evidence.supports(self, guess: Guess) -> Bool {
 
 pub fn Evidence.unreadable_mark(self, entry: Entry) -> Text {
   guesses = slips.repairs(entry.text)
-  supported = guesses.filter(guess => @supports(guess))
+
+  // A milder repair mustn't hide a near miss that's on a list, as A890 AA would hide 1980 AA.
+  near_misses = Slip.all.flat_map(slip => slip.undo(entry.text))
+  var supported = List<Guess>()
+  for guess in guesses + near_misses {
+    if @supports(guess) { _ = supported.push_unique(guess) }
+  }
+
   suggestion = slips.did_you_mean(if supported.is_empty() { guesses } else { supported })
   "Unreadable: {diagnosis.why_unreadable(entry.text)}.{suggestion}"
 }

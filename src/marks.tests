@@ -161,3 +161,21 @@ test "a half-month is marked until the day that it begins" (p: Provisional, form
   expect marks_by_row([typed], known, first.plus_days(-1) else panic("no such date"))
     == [["{typed} is from a half-month that doesn't begin until {first}."]]
 }
+
+test "an unreadable near miss is marked with what it's near" (meant: Designation) {
+  for spelling in spellings(meant) {
+    for typed in variants(spelling) {
+      if forms.parse(typed) is not none or slip_between(typed, spelling) is none { continue }
+      mark = marks_by_row([typed], [spelling])[0].join("\n")
+      expect mark.starts_with("Unreadable: ") and mark.ends_with(" Did you mean {spelling}?")
+    }
+  }
+}
+
+test "a known near miss is suggested, even if another layout would be readable" {
+  reason = "Unreadable: years run from A800 to A924, then 1925 to 2099."
+  expect marks_by_row(["1890 AA"], []) == [["{reason} Did you mean A890 AA?"]]
+  expect marks_by_row(["1890 AA"], ["1980 AA"]) == [["{reason} Did you mean 1980 AA?"]]
+  expect marks_by_row(["1890 AA"], ["1980 AA", "A890 AA"])
+    == [["{reason} Did you mean A890 AA or 1980 AA?"]]
+}
