@@ -153,3 +153,109 @@ test "a reader that goes away ends the tool with 141" with scenarios {
     expect process.wait_for_exit(1m) == 141
   })
 }
+
+// Each has a readable form and a packed one. They're in true sequence, and none is a near miss.
+const asteroids: List<(Text, Text)> = [
+  ("(433)", "00433"),
+  ("(100345)", "A0345"),
+  ("A898 PA", "I98P00A"),
+  ("2007 TZ1", "K07T01Z"),
+  ("2007 TA418", "K07Tf8A"),
+  ("2040 P-L", "PLS2040"),
+]
+
+type Asteroid = Int where 0 <= it < 6
+type ListLine = target(Asteroid, Form) | unreadable | comment
+type AliasLine = List<(Asteroid, Form)> where it.size <= 3
+type AliasLines = List<AliasLine> where it.size <= 4
+
+fn spelled(asteroid: Asteroid, form: Form) -> Text {
+  if form == :readable { asteroids[asteroid].0 } else { asteroids[asteroid].1 }
+}
+
+fn typed_text(line: ListLine) -> Text {
+  match line {
+    :target(asteroid, form) => spelled(asteroid, form)
+    :unreadable => "2007 TA0"
+    :comment => "# 433"
+  }
+}
+
+// Returns, for each asteroid, the first that the aliases join it to.
+fn first_of_each(known: AliasLines) -> List<Int> {
+  var firsts = List.filled_by(asteroids.size, at => Int(at))
+  for line in known {
+    joined = line.map(name => firsts[name.0])
+    lowest = joined.min() else continue
+    firsts = firsts.map(first => if joined.has(first) { lowest } else { first })
+  }
+
+  firsts
+}
+
+// Returns the cells of the table that reconcile should print. A mark is a row with one cell.
+fn expected_table(list: [ListLine], known: AliasLines) -> List<List<Text>> {
+  firsts = first_of_each(known)
+  var expected: List<List<Text>> = [["TARGET", "PACKED", "LISTED AS"]]
+  for first, (readable_form, packed_form) in asteroids {
+    var numbers = Map<Text, List<Text>>()
+    for at, line in list {
+      if line is :target(asteroid, form) and firsts[asteroid] == first {
+        numbers.get_or_insert(spelled(asteroid, form), []).push("{at + 1}")
+      }
+    }
+
+    if numbers.is_empty() { continue }
+    var listed = List<Text>()
+    for text, all in numbers {
+      listed.push("{text} (line{if all.size > 1 { "s" } else { "" }} {all.join(", ")})")
+    }
+
+    expected.push([readable_form, packed_form, listed.join(", ")])
+    if first == 0 and firsts[1] == 0 {
+      expected.push([
+        "! The aliases give this target more than one permanent number: also (100345).",
+      ])
+    }
+  }
+
+  for at, line in list {
+    if line != :unreadable { continue }
+    expected.push(["?", "?", "2007 TA0 (line {at + 1})"])
+    expected.push(["! Unreadable: a cycle count never begins with 0. Did you mean 2007 TA?"])
+  }
+
+  expected
+}
+
+test "reconcile agrees with a model, from the files to the exit code" (
+  list: List<ListLine>,
+  known: AliasLines,
+) with scenarios {
+  expected = expected_table(list, known)
+  unreadable = list.count(line => line == :unreadable)
+  marks = expected.count(row => row.size == 1)
+  merged = expected.size - 1 - marks - unreadable
+
+  with_tool(() => {
+    write_file("tonight", list.map(line => typed_text(line)).join("\n"))
+    write_file(
+      "known",
+      known.map(line => line.map(name => spelled(name.0, name.1)).join(" = ")).join("\n"),
+    )
+    done = run_command("reconcile tonight --aliases known")
+
+    expect done.stdout.lines().map(line => cells_of(line)) == expected
+    expect done.stderr.words().filter_map(word => word.to_int()) == [
+      merged,
+      list.count(line => line is :target(_, _)) - merged,
+      marks - unreadable,
+      unreadable,
+    ]
+    expect done.exit_code == if marks > 0 { 1 } else { 0 }
+  })
+}
+
+fn cells_of(line: Str) -> List<Text> {
+  line.split_text("  ").map(cell => copy cell.trim()).filter(cell => cell != "")
+}
