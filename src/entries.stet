@@ -149,7 +149,12 @@ pub fn from_arguments(arguments: [Text]) -> List<Entry> {
   texts.map(text => Entry(none, text, text))
 }
 
-fn trimmed(arguments: [Text]) -> List<Text> { arguments.map(argument => unicode.trim(argument)) }
+fn trimmed(arguments: [Text]) -> List<Text> {
+  claim result.size == arguments.size
+  claim every at, argument in arguments { result[at] == unicode.trim(argument) }
+
+  arguments.map(argument => unicode.trim(argument))
+}
 
 spec fn spaced(texts: [Text]) -> [u8] { texts.flat_map(text => text.bytes + [' ']) }
 
