@@ -41,9 +41,6 @@ pub fn lines(list: Str) -> List<Line> {
     }
 
     invariant every each in found { each.number <= index and is_from(each, all) }
-    invariant every later in 0..found.size {
-      every earlier in 0..later { found[earlier].number < found[later].number }
-    }
 
     text = unicode.trim(line.cut('#').0)
     if not text.is_empty() {

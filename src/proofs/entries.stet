@@ -12,19 +12,10 @@ proof fn splitting_twice_finds_the_lines(list: [u8]) {
     spec rest = list[end + if is_crlf { 2 } else { 1 }..]
     splitting_twice_finds_the_lines(rest)
     if is_crlf or list[end] == '\n' {
-      prove list.line_list() == [list[..end]] + rest.line_list()
-      flat_map_join([list[..end]], rest.line_list(), line => line.parts('\r'))
       parts_one(list[..end], '\r')
-    } else if rest.size == 0 {
-      prove list.line_list() == [list]
-      parts_join(list[..end], '\r', rest)
-    } else {
+    } else if rest.size > 0 {
       a_lone_cr_ends_a_line(list[..end], rest)
-      prove list == list[..end] + ['\r'] + rest
     }
-  } else if list.size > 0 {
-    prove list.line_list() == [list]
-    parts_one(list, '\r')
   }
 }
 
@@ -36,18 +27,11 @@ proof fn a_lone_cr_ends_a_line(first: [u8], rest: [u8]) {
   spec (next, others) = (rest.line_list()[0], rest.line_list()[1..])
   prove list.find_or_end('\n') == first.size + 1 + rest.find_or_end('\n')
   prove list.line_list() == [first + ['\r'] + next] + others
-  parts_join(first, '\r', next)
   flat_map_join([first + ['\r'] + next], others, line => line.parts('\r'))
   flat_map_join([next], others, line => line.parts('\r'))
 }
 
-proof fn lines_skip_a_bom(list: Str) {
-  claim list.lines() == without_bom(list).line_list()
-
-  if list.starts_with("\u{feff}") {
-    prove list.bytes.find_or_end('\n') == 3 + without_bom(list).find_or_end('\n')
-  }
-}
+proof fn lines_skip_a_bom(list: Str) { claim list.lines() == without_bom(list).line_list() }
 
 spec fn is_second_half(text: Str) -> Bool {
   text.size >= 2

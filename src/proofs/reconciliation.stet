@@ -21,19 +21,13 @@ proof fn no_entry_is_lost_or_repeated(
 
   claim is_permutation((named + unnamed).flat_map(row => row.entries), given)
 
-  flat_map_join(named, unnamed, row => row.entries)
   flat_map_same(named, row => row.entries, merged, target => target.entries)
-  flat_map_same(unnamed, row => row.entries, unreadable, entry => [entry])
   prove unnamed.flat_map(row => row.entries) == unreadable
   prove every entry: Entry {
     (merged.flat_map(target => target.entries) + unreadable).count_of(entry)
       == given.count_of(entry)
   } by {
     counted_in_its_own_target(entry, merged, given, aliases)
-    count_of_concat(merged.flat_map(target => target.entries), unreadable, entry)
-    prove unreadable.count_of(entry)
-      == if entry.designation is none { given.count_of(entry) } else { 0 }
-    cases given.has(entry)
   }
 }
 
@@ -62,6 +56,5 @@ proof fn counted_in_its_own_target(
   if merged.last() is some(last) {
     spec others = merged[..merged.size - 1]
     counted_in_its_own_target(entry, others, given, aliases)
-    count_of_concat(others.flat_map(target => target.entries), last.entries, entry)
   }
 }

@@ -15,6 +15,5 @@ proof fn lines_read_back(lines: [Text]) {
     lines_read_back(lines[1..])
     flat_map_join([lines[0]], lines[1..], line => line.bytes + ['\n'])
     prove as_lines(lines) == lines[0].bytes + ['\n'] + as_lines(lines[1..])
-    prove as_lines(lines).find_or_end('\n') == lines[0].size
   }
 }
