@@ -54,7 +54,7 @@ A list has one designation on each line, in either form, and `#` starts a commen
 
 These are marked, and never corrected:
 - An entry that can't be read, with the reason and any likely meanings.
-- A near miss of a designation on either list: one letter's case, one look-alike such as O for 0, or two swapped neighbors. To vouch for a target, put it in the alias list, if need be on a line by itself.
+- A near miss of a designation on either list: one letter's case, one look-alike (0/O, 0/o, 1/I, 1/l, I/l, I/J, 2/Z, 5/S or 8/B), or two swapped neighbors, unless the swap leaves a valid permanent number. To vouch for a target, put it in the alias list, if need be on a line by itself.
 - A half-month that hasn't begun.
 - A target that the aliases give more than one permanent number.
 
@@ -62,15 +62,36 @@ The exit code is 0 if all is well, 1 if something was unreadable or marked, 2 fo
 
 ## What's proved
 
+Designations
 - Every designation, written in either form, reads back as itself, so no two share a spelling.
 - Text is read as a designation only if it's exactly that designation's packed form, case included, or its readable form, where a number's parentheses are optional.
-- Sorting keeps every entry. It orders numbers by value, and provisional designations by year, half-month, cycle count and then order letter.
-- Given the links read from the alias list, two entries are in one target exactly when their designations are equal or a chain of links joins them. Targets are in sequence, and none comes twice.
-- Every entry, readable or not, is in one of the rows that reconcile builds.
+- The sequence has permanent numbers first, by value. Provisional designations follow, by year, half-month, cycle count and then order letter. Surveys are last, as P-L, T-1, T-2 and T-3, each by number. A half-month's places skip I and leave no gap.
+
+What you type
+- Each line of a list that has something before its comment becomes one entry, in order and with its line number, and no other line does. A line that holds just a designation is read as that one.
+- No command-line argument is dropped, changed or moved, apart from the spaces around it. A designation that the shell split in two is one entry. A readable argument is an entry by itself, unless it has four characters and the next can't be read.
+- An alias list is refused exactly when something in it, outside a comment, can't be read.
+
+The commands
+- `convert` has one line for each entry. It names the same asteroid, in the form that you asked for or else in the other one, or it's `?` for an unreadable entry.
+- `sort` has one line for each entry, in sequence, with ties in the order typed and unreadable entries last. That the line is the one that you typed is only tested.
+- `reconcile` puts each entry in exactly one row. Two entries share a row exactly when their designations are equal or a chain of alias lines joins them.
+- Its rows are in sequence, and no target comes twice. A row's TARGET and PACKED name the same asteroid, which is the first in sequence of its aliases. An unreadable entry comes last, alone, marked and with no name.
+- A command's report has a problem exactly when an entry was unreadable or a row was marked. Printing that report gives exit code 0 or 1 only if all its output was written, and 1 only for a problem.
+
+### Where the proofs stop
+- They start from the text of a list, or from the arguments, and end at a command's report. Reading the options and files, decoding them as UTF-8, and passing them to the right command are only tested.
+- For `reconcile` they end at the rows. Laying those out as a table, with LISTED AS and the summary's counts, is tested against a model.
+- They cover calls that return, so they don't rule out a panic or running out of memory. They rely on what Stet's libraries claim, such as which characters are spaces.
 
 ## What's only tested
 
-- That the packed forms are the Minor Planet Center's: by examples, and against 1.1 million forms made another way.
-- Splitting lists into entries and links, the name that a merged target gets, the marks and suggestions, the explanations, the printing and the exit codes.
+- That the two forms are the Minor Planet Center's: by examples, and against 1.1 million forms made another way.
+- Which valid targets are marked. Drawn lists are compared with a model, which checks that each near miss is marked and that nothing else is, for every look-alike pair and both forms. Half-months that haven't begun, and a second permanent number, are tested on drawn input too.
+- The reasons and suggestions for unreadable entries, the explanations, and the other exit codes.
 
-Some indexes are checked at run time. Lists are held in memory: reconciling a million targets takes about two seconds and 900 MB.
+## What's checked at run time
+
+Some indexes and arithmetic are, and so is the rule that a target being marked has only readable entries. A failed check stops the program.
+
+Lists are held in memory: reconciling a million targets takes a few seconds and up to 900 MB.
