@@ -15,3 +15,8 @@ test "sort shows a line as typed, apart from its control characters" (
 
   expect sort(entries.from_list(" {typed}. ")).output == "{shown}.\n"
 }
+
+test "sort leaves a target readable, whatever space is before its comment" {
+  space = each("\u{b}", "\u{c}", "\u{85}", "\u{2028}")
+  expect sort(entries.from_list("433{space}# Eros")).output == "433 # Eros\n"
+}
