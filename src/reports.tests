@@ -20,3 +20,34 @@ test "sort leaves a target readable, whatever space is before its comment" {
   space = each("\u{b}", "\u{c}", "\u{85}", "\u{2028}")
   expect sort(entries.from_list("433{space}# Eros")).output == "433 # Eros\n"
 }
+
+type Piece = designation(Designation, Form) | odd(u8) | split(Designation, u8) | other(Char)
+
+// These end a line, start a comment, are trimmed or can't be seen.
+const odd_characters =
+  "\n\r# \t\u{b}\u{c}\u{85}\u{a0}\u{2028}\u{2029}\u{3000}\u{0}\u{1b}\u{200e}\u{feff}".char_list()
+
+fn odd_text(choice: u8) -> Text { "{odd_characters[Int(choice) % odd_characters.size]}" }
+
+fn piece_text(piece: Piece) -> Text {
+  match piece {
+    :designation(meant, form) => form.write(meant)
+    :odd(choice) => odd_text(choice)
+    :split(meant, choice) => readable.write(meant).replace(" ", odd_text(choice))
+    :other(character) => "{character}"
+  }
+}
+
+test "a sorted list reads back as the same entries, with none spoiled or corrected" (
+  typed: List<(Piece?, Piece, Piece?, Bool)>,
+) {
+  var list = "# tonight\n"
+  for (before, middle, after, has_comment) in typed {
+    for piece in [before, middle, after] { list.add(piece.map(each => piece_text(each)) else "") }
+    list.add(if has_comment { "# 433\n" } else { "\n" })
+  }
+
+  given = entries.from_list(list)
+  expect entries.from_list(sort(given).output).map(entry => entry.designation)
+    == entries.in_sequence(given).map(entry => entry.designation)
+}
