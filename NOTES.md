@@ -30,4 +30,4 @@
 - Where one of the guesses for an unreadable target is on either list, the guesses that aren't are left out. A near miss of a designation on either list is always among them.
 - Whether a half-month has begun goes by today's date in UTC.
 - `reconcile` prints its summary on standard error.
-- Control characters and bytes that aren't UTF-8 are shown as U+FFFD, though `sort` keeps tabs.
+- Control characters and bytes that aren't UTF-8 are shown as U+FFFD, though `sort` keeps tabs, and prints a plain space where a form feed or the like comes between an entry and its comment. `sort` and error messages show a stray byte order mark as U+FFFD too.

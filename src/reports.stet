@@ -1,6 +1,7 @@
 // What each command prints.
 import printf
 import time
+import unicode
 import ./aliases { Aliases }
 import ./diagnosis
 import ./entries { Entry }
@@ -110,7 +111,7 @@ pub fn explain(given: [Entry]) -> Report {
 pub fn sort(given: [Entry]) -> Report {
   // There's one line for each entry, in sequence, whatever its comment holds.
   claim result.output.bytes.line_list()
-    == entries.in_sequence(given).map(entry => printable(entry.with_comment).bytes)
+    == entries.in_sequence(given).map(entry => sorted_line(entry.with_comment).bytes)
   claim warns_of_each_unreadable(result, given)
 
   sorted = entries.in_sequence(given)
@@ -119,12 +120,12 @@ pub fn sort(given: [Entry]) -> Report {
   for at, entry in sorted {
     invariant report.output.bytes == as_lines(printed) and printed.size == at
     invariant every done, line in printed {
-      line == printable(sorted[done].with_comment) and not line.has('\n') and not line.has('\r')
+      line == sorted_line(sorted[done].with_comment) and not line.has('\n') and not line.has('\r')
     }
 
     invariant warns_of_each_unreadable(report, sorted[..at])
 
-    line = printable(entry.with_comment)
+    line = sorted_line(entry.with_comment)
     report.output.add("{line}\n")
     spec printed = printed + [line]
     if entry.designation is none { report.warn_unreadable(entry) }
@@ -132,6 +133,16 @@ pub fn sort(given: [Entry]) -> Report {
 
   proof lines_read_back(printed)
   report
+}
+
+// A form feed before a comment counts as a space, but U+FFFD there would spoil the designation.
+fn sorted_line(typed: Str) -> Text {
+  claim not result.has('\n') and not result.has('\r')
+
+  end = typed.find_or_end('#')
+  text = unicode.split_suffix_where(typed[..end], character => character.is_space()).0
+  gap = typed[text.size..end]
+  if printable(gap) == gap { printable(typed) } else { printable("{text} {typed[end..]}") }
 }
 
 pub fn reconcile(given: [Entry], aliases: Aliases, today: time.Date) -> Report {
@@ -156,9 +167,11 @@ pub fn reconcile(given: [Entry], aliases: Aliases, today: time.Date) -> Report {
   }
 }
 
-// Replaces the control characters that a terminal would act on, apart from tabs.
+// Replaces the control characters that a terminal would act on, apart from tabs. It replaces a byte
+// order mark too, which would be ignored if it came first in a sorted list.
 fn printable(text: Str) -> Text {
   claim every byte in result.bytes { byte == '\t' or (byte >= ' ' and byte != 127) }
 
-  text.split('\t').map(part => printf.replace_control_chars(part)).join("\t")
+  visible = text.replace("\u{feff}", "\u{fffd}")
+  visible.split('\t').map(part => printf.replace_control_chars(part)).join("\t")
 }

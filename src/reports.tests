@@ -21,6 +21,10 @@ test "sort leaves a target readable, whatever space is before its comment" {
   expect sort(entries.from_list("433{space}# Eros")).output == "433 # Eros\n"
 }
 
+test "sort doesn't make an entry readable by moving its byte order mark to the top" {
+  expect sort(entries.from_list("# tonight\n\u{feff}433")).output == "\u{fffd}433\n"
+}
+
 type Piece = designation(Designation, Form) | odd(u8) | split(Designation, u8) | other(Char)
 
 // These end a line, start a comment, are trimmed or can't be seen.
