@@ -86,3 +86,9 @@ test "aliases that link two permanent numbers are marked, where they affect a ta
     == ["The aliases give this target more than one permanent number: also (434)."]
   expect marks_for("1", known).is_empty()
 }
+
+test "a packed form is caught when several of its letters have lost their case" {
+  expect marks_for("_qc0aem", "_QC0aEM")[0].ends_with("Did you mean _QC0aEM?")
+  expect marks_for("~0ABC", "~0Abc")
+    == ["~0ABC differs from ~0Abc, in the aliases, only by the case of several letters."]
+}
