@@ -179,3 +179,26 @@ test "a known near miss is suggested, even if another layout would be readable" 
   expect marks_by_row(["1890 AA"], ["1980 AA", "A890 AA"])
     == [["{reason} Did you mean A890 AA or 1980 AA?"]]
 }
+
+test "a listed target that's retyped in any other case is marked with its spelling" (
+  meant: Designation,
+  extended: (Bool, u32),
+) {
+  // The extended forms have the most letters, so each run tries one.
+  var lettered: Text = if extended.0 { "~" } else { "_QC" }
+  for byte in extended.1.be_bytes() { lettered.push("AaEeIiLlOoZz07"[Int(byte) % 14]) }
+
+  for spelling in spellings(meant) + [lettered] {
+    for typed in in_every_case(spelling).filter(each => each != spelling) {
+      [mark] = marks_by_row([typed], [spelling])[0] else panic("{typed} should have one mark")
+      expect mark.starts_with("{typed} differs from {spelling}, ")
+        or mark.ends_with(" Did you mean {spelling}?")
+    }
+  }
+}
+
+fn in_every_case(text: Str) -> List<Text> {
+  if text.is_empty() { return [""] }
+  firsts = Set.of([text[..1].upper_ascii(), text[..1].lower_ascii()]).keys()
+  in_every_case(text[1..]).flat_map(rest => firsts.map(first => first + rest))
+}
