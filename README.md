@@ -54,7 +54,7 @@ A list has one designation on each line, in either form, and `#` starts a commen
 
 These are marked, and never corrected:
 - An entry that can't be read, with the reason and any likely meanings.
-- A near miss of a designation on either list: one letter's case, one look-alike (0/O, 0/o, 1/I, 1/l, I/l, I/J, 2/Z, 5/S or 8/B), or two swapped neighbors, unless the swap leaves a valid permanent number. To vouch for a target, put it in the alias list, if need be on a line by itself.
+- A near miss of a designation on either list: the case of its letters, one look-alike (0/O, 0/o, 1/I, 1/l, I/l, I/J, 2/Z, 5/S or 8/B), or two swapped neighbors, unless the swap leaves a valid permanent number. To vouch for a target, put it in the alias list, if need be on a line by itself.
 - A half-month that hasn't begun.
 - A target that the aliases give more than one permanent number.
 

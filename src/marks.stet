@@ -84,8 +84,8 @@ fn Evidence.near_miss_marks(self, text: Str, typed: Designation) -> List<Text> {
 
 // Pairs such as (12) and (21), or 2007 TA1 and 2007 TA11, are too common to be worth a mark.
 table is_suspicious(slip: Slip, typed: Designation) -> Bool {
-  :wrong_case or :look_alike | _            => true
-  :swapped                   | :numbered(_) => false
-  :swapped                   | _            => true
-  :extra_character           | _            => false
+  :wrong_case or :wrong_cases or :look_alike | _            => true
+  :swapped                                   | :numbered(_) => false
+  :swapped                                   | _            => true
+  :extra_character                           | _            => false
 }

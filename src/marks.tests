@@ -29,6 +29,7 @@ fn slip_between(a: Str, b: Str) -> Text? {
 
   match differences {
     [at] if a.equals_no_case_ascii(b) => "the case of a letter"
+    [_, _, ..] if a.equals_no_case_ascii(b) => "the case of several letters"
     [at] if look_alike_pairs.any(pair => pair.has(a[at]) and pair.has(b[at])) =>
       "a look-alike character"
     [at, next] if next == at + 1 and a[at] == b[next] and a[next] == b[at] =>
@@ -67,9 +68,10 @@ fn expect_just_the_near_misses(list: [Text], known: [Text]) {
   expect marks_by_row(list, known).map(found => found.sorted()) == expected
 }
 
-// Returns all that one character's change, loss or doubling, or any one swap, makes of `text`.
+// Returns all that one character's change, loss or doubling, any one swap, or any change of case
+// makes of `text`.
 fn variants(text: Str) -> List<Text> {
-  var all = Set<Text>()
+  var all = Set.of(in_every_case(text))
   for at in 0..text.size {
     (before, here, after) = (text[..at], text[at..at + 1], text[at + 1..])
     for other in "0123456789ABCDEFGHIJKLMNOPQRSTUVWXYZabcdefghijklmnopqrstuvwxyz~_".chars {

@@ -4,6 +4,7 @@ import ./forms
 
 pub table Slip    | description: Str {
   wrong_case      | "the case of a letter"
+  wrong_cases     | "the case of several letters"
   look_alike      | "a look-alike character"
   swapped         | "two swapped characters"
   extra_character | "an extra character"
@@ -19,25 +20,61 @@ const longest_designation = "2061 YL591673".size
 pub fn Slip.undo(self, text: Str) -> List<Guess> {
   if text.size > longest_designation + 1 or not text.bytes.is_ascii() { return [] }
 
+  match self {
+    :wrong_case => changed_once(text, (before, here, after) => {
+      flipped = if here[0] is 'a'..='z' { here.upper_ascii() } else { here.lower_ascii() }
+      ["{before}{flipped}{after}"]
+    })
+    :wrong_cases => with_several_recased(text)
+    :look_alike => changed_once(text, (before, here, after) => {
+      groups = look_alikes.filter(group => group.contains(here))
+      groups.flat_map(group => group.chars.map(other => "{before}{other}{after}"))
+    })
+    :swapped => changed_once(text, (before, here, after) => {
+      // Oo for oO already counts as wrong cases.
+      if after.is_empty() or here.equals_no_case_ascii(after[..1]) { return [] }
+      ["{before}{after[..1]}{here}{after[1..]}"]
+    })
+    :extra_character => changed_once(text, (before, here, after) => {
+      if here == "0" or after.starts_with(here) { [before + after] } else { [] }
+    })
+  }
+}
+
+// Calls `change` for each character, with what's before it and after it.
+fn changed_once(text: Str, change: fn(Str, Str, Str) -> List<Text>) -> List<Guess> {
   var texts = List<Text>()
-  for at, byte in text.bytes {
-    (before, here, after) = (text[..at], text[at..at + 1], text[at + 1..])
-    match self {
-      :wrong_case => {
-        flipped = if byte is 'a'..='z' { here.upper_ascii() } else { here.lower_ascii() }
-        texts.push("{before}{flipped}{after}")
-      }
-      :look_alike => for group in look_alikes {
-        if not group.has(byte) { continue }
-        for other in group.chars { texts.push("{before}{other}{after}") }
-      }
-      :swapped => if after.size > 0 { texts.push("{before}{after[..1]}{here}{after[1..]}") }
-      :extra_character => if byte == '0' or after.starts_with(here) { texts.push(before + after) }
-    }
+  for at in 0..text.size {
+    texts.append(change(text[..at], text[at..at + 1], text[at + 1..]))
   }
 
   texts.retain(each => each != text)
   readable_among(texts)
+}
+
+// Every designation is still readable in capitals, so this starts there, and lowers each letter
+// that can be.
+fn with_several_recased(text: Str) -> List<Guess> {
+  var guesses = readable_among([text.upper_ascii()])
+  for at, byte in text.bytes {
+    if not byte.is_letter() { continue }
+    small = Char(byte.lower_ascii())
+    lowered = guesses.map(guess => "{guess.text[..at]}{small}{guess.text[at + 1..]}")
+    guesses.append(readable_among(lowered))
+  }
+
+  guesses.filter(guess => count_differences(guess.text, text) > 1)
+}
+
+fn count_differences(a: [u8], b: [u8]) -> Int {
+  require a.size == b.size
+
+  var count = 0
+  for at, byte in a {
+    if byte != b[at] { count += 1 }
+  }
+
+  count
 }
 
 fn readable_among(texts: [Text]) -> List<Guess> {
@@ -52,18 +89,18 @@ fn readable_among(texts: [Text]) -> List<Guess> {
 }
 
 // Returns what unreadable text may have been meant as, by the mildest kind of repair that works:
-// its layout, then one slip, then the case of all its letters.
+// its layout, then one slip, then the case of several letters.
 pub fn repairs(text: Str) -> List<Guess> {
   layouts = layouts_of(text)
   laid_out = readable_among(layouts)
   if not laid_out.is_empty() { return laid_out }
 
-  undone = layouts.flat_map(layout => Slip.all.flat_map(slip => slip.undo(layout)))
+  single_slips = Slip.all.filter(slip => slip != :wrong_cases)
+  undone = layouts.flat_map(layout => single_slips.flat_map(slip => slip.undo(layout)))
   if not undone.is_empty() { return undone }
 
   // Nothing says whether k07tf8a was K07TF8A or K07Tf8A, so both are offered.
-  capitalized = readable_among(layouts.map(layout => layout.upper_ascii()))
-  capitalized + capitalized.flat_map(guess => Slip.wrong_case.undo(guess.text))
+  layouts.flat_map(layout => Slip.wrong_cases.undo(layout))
 }
 
 // Returns the text with no spaces, with one after its year, and with that year's A form.
