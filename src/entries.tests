@@ -83,3 +83,13 @@ test "nothing but LF and CR ends a line" {
   found = from_list("1{each("\u{b}", "\u{c}", "\u{85}", "\u{2028}", ",", " ")}2")
   expect found.size == 1 and found[0].designation is none
 }
+
+test "a year isn't taken for a number because the letters after it have a slip" {
+  (first, second) = each(("1998", "5Q"), ("2007", "0A418"), ("2007", "T4A18"), ("3138", "T1-"))
+  expect from_arguments([first, second]).map(entry => entry.text) == ["{first} {second}"]
+}
+
+test "what can't be a year isn't joined to the name after it" {
+  first = each("(12)", "Juno")
+  expect from_arguments([first, "Victoria"]).map(entry => entry.text) == [first, "Victoria"]
+}
