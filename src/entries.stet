@@ -111,8 +111,7 @@ pub fn from_arguments(arguments: [Text]) -> List<Entry> {
   // Nothing that was typed is dropped, changed or moved.
   claim spaced(result.map(entry => entry.text)) == spaced(trimmed(arguments))
 
-  // A readable argument is an entry by itself, unless it could be a year and the next can't be
-  // read.
+  // A readable argument is an entry by itself, unless it's four digits and the next can't be read.
   claim every at, text in trimmed(arguments) {
     if stands_alone(trimmed(arguments), at) {
       any entry in result { entry.text == text }
@@ -158,7 +157,8 @@ spec fn spaced(texts: [Text]) -> [u8] { texts.flat_map(text => text.bytes + [' '
 spec fn stands_alone(typed: [Text], at: Size) -> Bool {
   text = typed.get(at) else return false
   is_followed_by_unreadable = typed.get(at + 1) is some(next) and forms.parse(next) is none
-  forms.parse(text) is not none and not (text.size == 4 and is_followed_by_unreadable)
+  is_four_digits = text.size == 4 and text.bytes.all(byte => byte.is_digit())
+  forms.parse(text) is not none and not (is_four_digits and is_followed_by_unreadable)
 }
 
 spec fn is_split_at(typed: [Text], at: Size, whole: Text) -> Bool {

@@ -93,3 +93,32 @@ test "what can't be a year isn't joined to the name after it" {
   first = each("(12)", "Juno")
   expect from_arguments([first, "Victoria"]).map(entry => entry.text) == [first, "Victoria"]
 }
+
+// Returns all that one wrong case, look-alike, swap or doubling makes of `text`.
+fn mistyped(text: Str) -> List<Text> {
+  var all: List<Text> = [text.lower_ascii()]
+  for at in 0..text.size {
+    (before, here, after) = (text[..at], text[at..at + 1], text[at + 1..])
+    all.push("{before}{here.lower_ascii()}{after}")
+    all.push("{before}{here}{here}{after}")
+    if after.size > 0 { all.push("{before}{after[..1]}{here}{after[1..]}") }
+    for pair in ["0O", "0o", "1I", "1l", "IJ", "2Z", "5S", "8B"] {
+      if pair.contains(here) { all.push("{before}{pair.replace(here, "")}{after}") }
+    }
+  }
+
+  all
+}
+
+test "a designation with a slip after its year is one entry, even without quotes" (
+  meant: Designation,
+) {
+  spelling = Form.readable.write(meant)
+  (year, some(letters)) = spelling.cut(' ') else return
+  for typed in mistyped(letters) {
+    // T0418 is a packed number, and A898 may be the next designation's year.
+    is_something_else = forms.parse(typed) is not none or forms.parse("{typed} AA") is not none
+    expected: List<Text> = if is_something_else { [year, typed] } else { ["{year} {typed}"] }
+    expect from_arguments([year, typed]).map(entry => entry.text) == expected
+  }
+}
