@@ -19,7 +19,7 @@
 - A year before 1925 is written with an A, as in A904 OA. `1904 OA` belongs to an older scheme, and is unreadable.
 - A readable designation needs exactly one space, so `2007TA418` is marked and not merged.
 - Bare digits are a permanent number, even `2007`. Five digits count as packed, so `convert 12345` prints `(12345)`.
-- On the command line, `2007 TA418` needs no quotes. An unreadable argument that begins with two letters, or a letter and `-`, is joined to a four-byte one before it.
+- On the command line, `2007 TA418` needs no quotes. An unreadable argument is joined to one before it that could be a year, if it begins with two letters or a letter and `-`, or if together they're one slip from a designation. Any four bytes with a digit could be a year, unless they begin with `(`. A year such as `A898` always starts a new entry.
 - A line ends at LF, CR LF or CR, and at nothing else. Spaces around an entry, and a byte order mark at the start of a list, are ignored.
 - `convert` prints `?` for an unreadable entry. It, `explain` and `sort` give the reason on standard error, and carry on.
 - `sort` keeps duplicates in the order typed, keeps a comment that's beside an entry, and drops other comments and blank lines. `convert` and `reconcile` drop all comments.

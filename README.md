@@ -69,7 +69,7 @@ Designations
 
 What you type
 - Each line of a list that has something before its comment becomes one entry, in order and with its line number, and no other line does. A line that holds just a designation is read as that one.
-- No command-line argument is dropped, changed or moved, apart from the spaces around it. A designation that the shell split in two is one entry. A readable argument is an entry by itself, unless it has four characters and the next can't be read.
+- No command-line argument is dropped, changed or moved, apart from the spaces around it. A designation that the shell split in two is one entry. A readable argument is an entry by itself, unless it's four digits and the next can't be read.
 - An alias list is refused exactly when something in it, outside a comment, can't be read.
 
 The commands

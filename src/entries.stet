@@ -2,6 +2,8 @@
 import unicode
 import ./designation { Designation, is_before }
 import ./forms
+import ./readable
+import ./slips
 
 part proofs/entries
 
@@ -169,8 +171,22 @@ spec fn is_split_at(typed: [Text], at: Size, whole: Text) -> Bool {
 
 // Without quotes, a shell splits 2007 TA418 in two, and the year would pass for a permanent number.
 fn is_split_designation(first: Str, second: Str) -> Bool {
-  [a, b, ..] = second.bytes else return false
-  first.size == 4 and a.is_letter() and (b.is_letter() or b == '-') and forms.parse(second) is none
+  could_be_year(first)
+    and not starts_an_entry(second)
+    and (starts_with_letters(second) or slips.is_near_miss("{first} {second}"))
+}
+
+// This allows for a mistyped year, and for a survey's number.
+fn could_be_year(text: Str) -> Bool {
+  text.size == 4 and text[0] != '(' and text.bytes.any(byte => byte.is_digit())
+}
+
+fn starts_an_entry(text: Str) -> Bool {
+  forms.parse(text) is not none or readable.parse_year(text) is not none
+}
+
+fn starts_with_letters(text: Str) -> Bool {
+  text.bytes is [a, b, ..] and a.is_letter() and (b.is_letter() or b == '-')
 }
 
 // Unreadable entries go last. Ties keep the order that they were typed in.

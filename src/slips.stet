@@ -88,6 +88,8 @@ fn readable_among(texts: [Text]) -> List<Guess> {
   guesses
 }
 
+pub fn is_near_miss(text: Str) -> Bool { Slip.all.any(slip => not slip.undo(text).is_empty()) }
+
 // Returns what unreadable text may have been meant as, by the mildest kind of repair that works:
 // its layout, then one slip, then the case of several letters.
 pub fn repairs(text: Str) -> List<Guess> {

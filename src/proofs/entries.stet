@@ -33,16 +33,9 @@ proof fn a_lone_cr_ends_a_line(first: [u8], rest: [u8]) {
 
 proof fn lines_skip_a_bom(list: Str) { claim list.lines() == without_bom(list).line_list() }
 
-spec fn is_second_half(text: Str) -> Bool {
-  text.size >= 2
-    and text[0].is_letter()
-    and (text[1].is_letter() or text[1] == '-')
-    and forms.parse(text) is none
-}
-
 proof fn halves_are_recognized(whole: Str, first: Str, second: Str) {
   require whole.bytes == first.bytes + [' '] + second.bytes, forms.parse(whole) is not none
-  claim is_split_designation(first, second) and not is_second_half(first)
+  claim is_split_designation(first, second) and starts_an_entry(first)
 
   prove whole[first.size] == ' '
   prove first.size == 4
@@ -51,7 +44,7 @@ proof fn halves_are_recognized(whole: Str, first: Str, second: Str) {
 proof fn split_designations_are_recognized(typed: [Text], at: Size) {
   claim every whole: Text {
     if is_split_at(typed, at, whole) {
-      is_split_designation(typed[at - 1], typed[at]) and not is_second_half(typed[at - 1])
+      is_split_designation(typed[at - 1], typed[at]) and starts_an_entry(typed[at - 1])
     }
   } by {
     if is_split_at(typed, at, whole) { halves_are_recognized(whole, typed[at - 1], typed[at]) }
@@ -62,7 +55,7 @@ proof fn split_designations_are_recognized(typed: [Text], at: Size) {
 spec fn are_gathered(texts: [Text], typed: [Text], count: Size) -> Bool {
   last = texts.last() else return count == 0
   previous = typed.get(count - 1) else return false
-  (last == previous or (last.size > 4 and is_second_half(previous)))
+  (last == previous or (last.size > 4 and not starts_an_entry(previous)))
     and (every done in 0..count {
       if stands_alone(typed, done) {
         texts[..texts.size - 1].has(typed[done]) or (done == count - 1 and last == previous)
