@@ -118,6 +118,17 @@ test "reconcile marks likely typing errors, and exits with 1" with scenarios {
   })
 }
 
+test "a half-month begins at midnight UTC, by the machine's clock" with scenarios {
+  midnight = time.Date { year: 2040, month: 3, day: 16 }.start_of_day()
+  with_tool(() => {
+    scenarios.move_clock(midnight - Clock.now() - 1m)
+    expect run_command("reconcile", input: "2040 FA").exit_code == 1
+
+    scenarios.move_clock(2m)
+    expect run_command("reconcile", input: "2040 FA").exit_code == 0
+  })
+}
+
 test "reconcile prints no targets if the alias list is missing or damaged" with scenarios {
   with_tool(() => {
     expect run_command("reconcile -a known", input: "433")
