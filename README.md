@@ -63,18 +63,18 @@ The exit code is 0 if all is well, 1 if something was unreadable or marked, 2 fo
 ## What's proved
 
 Designations
-- Every designation, written in either form, reads back as itself, so no two share a spelling.
+- Every designation, written in either form, reads back as itself, so no two share a spelling. So does a number without its parentheses.
 - Text is read as a designation only if it's exactly that designation's packed form, case included, or its readable form, where a number's parentheses are optional.
 - The sequence has permanent numbers first, by value. Provisional designations follow, by year, half-month, cycle count and then order letter. Surveys are last, as P-L, T-1, T-2 and T-3, each by number. A half-month's places skip I and leave no gap.
 
 What you type
 - Each line of a list that has something before its comment becomes one entry, in order and with its line number, and no other line does. A line that holds just a designation is read as that one.
-- No command-line argument is dropped, changed or moved, apart from the spaces around it. A designation that the shell split in two is one entry. A readable argument is an entry by itself, unless it's four digits and the next can't be read.
+- No command-line argument is dropped, changed or moved, apart from the spaces around it, and no number or packed form is cut out of a longer one. A designation that the shell split in two is one entry. A readable argument is an entry by itself, unless it's four digits and the next can't be read.
 - An alias list is refused exactly when something in it, outside a comment, can't be read.
 
 The commands
 - `convert` has one line for each entry. It names the same asteroid, in the form that you asked for or else in the other one, or it's `?` for an unreadable entry.
-- `sort` has one line for each entry, in sequence, with ties in the order typed and unreadable entries last. That the line is the one that you typed is only tested.
+- `sort` has one line for each entry, in sequence, with ties in the order typed and unreadable entries last. A line of printable ASCII, with no tab, is printed exactly as typed, apart from the spaces around it. That any other line keeps its meaning is only tested.
 - `reconcile` puts each entry in exactly one row. Two entries share a row exactly when their designations are equal or a chain of alias lines joins them.
 - Its rows are in sequence, and no target comes twice. A row's TARGET and PACKED name the same asteroid, which is the first in sequence of its aliases. An unreadable entry comes last, alone, marked and with no name.
 - A command's report has a problem exactly when an entry was unreadable or a row was marked. Printing that report gives exit code 0 or 1 only if all its output was written, and 1 only for a problem.

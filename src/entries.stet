@@ -113,6 +113,9 @@ pub fn from_arguments(arguments: [Text]) -> List<Entry> {
   // Nothing that was typed is dropped, changed or moved.
   claim spaced(result.map(entry => entry.text)) == spaced(trimmed(arguments))
 
+  // No number or packed form is cut out of a longer argument, as 418 could be from '2007 TA 418'.
+  claim every entry in result { entry.text.has(' ') or trimmed(arguments).has(entry.text) }
+
   // A readable argument is an entry by itself, unless it's four digits and the next can't be read.
   claim every at, text in trimmed(arguments) {
     if stands_alone(trimmed(arguments), at) {
@@ -133,6 +136,7 @@ pub fn from_arguments(arguments: [Text]) -> List<Entry> {
   var texts = List<Text>()
   for at, text in typed {
     invariant spaced(texts) == spaced(typed[..at])
+    invariant every each in texts { each.has(' ') or typed.has(each) }
     invariant are_gathered(texts, typed, at)
 
     proof split_designations_are_recognized(typed, at)

@@ -1,5 +1,5 @@
 // Reads a designation in whichever form it was typed.
-import ./designation { Designation }
+import ./designation { Designation, Number }
 import ./packed
 import ./readable
 
@@ -29,4 +29,9 @@ pub proof fn either_form_reads_back(form: Form, designation: Designation) {
 
   packed.unpacking_undoes_packing(designation)
   readable.reading_undoes_writing(designation)
+}
+
+// Five digits are read as a packed form, and have to mean the same number there.
+pub proof fn a_number_needs_no_parentheses(number: Number) {
+  claim parse("{number}") == :numbered(number)
 }

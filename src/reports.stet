@@ -138,6 +138,7 @@ pub fn sort(given: [Entry]) -> Report {
 // A form feed before a comment counts as a space, but U+FFFD there would spoil the designation.
 fn sorted_line(typed: Str) -> Text {
   claim not result.has('\n') and not result.has('\r')
+  claim if is_plain(typed) { result == typed }
 
   end = typed.find_or_end('#')
   text = unicode.split_suffix_where(typed[..end], character => character.is_space()).0
@@ -171,7 +172,17 @@ pub fn reconcile(given: [Entry], aliases: Aliases, today: time.Date) -> Report {
 // order mark too, which would be ignored if it came first in a sorted list.
 fn printable(text: Str) -> Text {
   claim every byte in result.bytes { byte == '\t' or (byte >= ' ' and byte != 127) }
+  claim if is_plain(text) { result == text }
 
   visible = text.replace("\u{feff}", "\u{fffd}")
-  visible.split('\t').map(part => printf.replace_control_chars(part)).join("\t")
+  parts = visible.split('\t').list()
+  shown = parts.map(part => printf.replace_control_chars(part))
+  prove if is_plain(text) { visible == text }
+  prove if is_plain(text) { parts == [text] }
+  prove if is_plain(text) {
+    not text.chars.remaining().any(each => each.is_unsafe_to_print())
+  }
+
+  prove if is_plain(text) { shown.size == 1 and shown[0] == text }
+  shown.join("\t")
 }
