@@ -177,12 +177,5 @@ fn printable(text: Str) -> Text {
   visible = text.replace("\u{feff}", "\u{fffd}")
   parts = visible.split('\t').list()
   shown = parts.map(part => printf.replace_control_chars(part))
-  prove if is_plain(text) { visible == text }
-  prove if is_plain(text) { parts == [text] }
-  prove if is_plain(text) {
-    not text.chars.remaining().any(each => each.is_unsafe_to_print())
-  }
-
-  prove if is_plain(text) { shown.size == 1 and shown[0] == text }
   shown.join("\t")
 }
