@@ -5,6 +5,9 @@
 - What if the aliases link two permanent numbers, which can't be one asteroid? For now they merge, as the aliases say, and the target is marked.
 - Which designation should name a merged target? For now it's the first in sequence of all its aliases, which is its permanent number if it has one. For an unnumbered asteroid, that may not be the Minor Planet Center's principal designation.
 - Should `1566 Icarus` on the command line be a number and a name? A year can't be told from a four-digit number, so for now it's one unreadable entry, though `433 Eros` is two.
+- Should a slip that leaves every argument readable be doubted? Without quotes, `2007 TA 418` is 2007 TA and (418), and `2007 T0418`, with a zero for O, is (2007) and (290418). For now each is two asteroids, with exit code 0. Requiring quotes, or parentheses around numbers, would catch them. In a list both are unreadable.
+- Should a form feed, NEL or U+2028 end a line? For now they don't, so a target that follows one inside a comment is part of that comment, and is left out with no warning. They could end the line, or be marked.
+- Should a cycle count above 619 be read for every year from 2000 to 2061? For now it is, as in `_7T0000` for 2007 TA620. The Minor Planet Center may use that form only for 2010 to 2035, whose year is a capital letter.
 
 ## Rules that must always hold
 1. Converting a designation never changes which asteroid it names, and converting it back gives what I started with.
@@ -28,6 +31,7 @@
 - Swapped digits in a valid permanent number aren't marked, since pairs such as 12 and 21 are common. That includes the base-62 digits after `~`.
 - A near miss goes by the spelling that was typed. Beside `2007 TA418`, `K07TF8A` is marked, but its readable form `2007 TA158` isn't.
 - Where one of the guesses for an unreadable target is on either list, the guesses that aren't are left out. A near miss of a designation on either list is always among them.
+- With no guess on either list, only the mildest repairs are offered. So `_qc0aem` gets just `_qC0aem`, though its other letters may have lost their case too.
 - Whether a half-month has begun goes by today's date in UTC.
 - `reconcile` prints its summary on standard error.
 - Control characters and bytes that aren't UTF-8 are shown as U+FFFD, though `sort` keeps tabs, and prints a plain space where a form feed or the like comes between an entry and its comment. `sort` and error messages show a stray byte order mark as U+FFFD too.

@@ -12,7 +12,7 @@ Build it with `stet release -o out/asteroids`, and put out/ on your PATH.
 
 ## Using it
 
-A list has one designation on each line, in either form, and `#` starts a comment. A command that's given no designations or file reads a list from standard input.
+A list has one designation on each line, in either form, and `#` starts a comment. A command that's given no designations or file reads a list from standard input. In a shell, put quotes around `(433)` and `~0000`.
 
 **convert** prints each designation in its other form, or all in one with `--to packed` or `--to readable`.
 
@@ -88,7 +88,7 @@ The commands
 
 - That the two forms are the Minor Planet Center's: by examples, and against 1.1 million forms made another way.
 - Which valid targets are marked. Drawn lists are compared with a model, which checks that each near miss is marked and that nothing else is, for every look-alike pair and both forms. Half-months that haven't begun, and a second permanent number, are tested on drawn input too.
-- The reasons and suggestions for unreadable entries, the explanations, and the other exit codes.
+- The reasons and suggestions for unreadable entries, the joining of a mistyped designation that the shell split, the explanations, and the other exit codes.
 
 ## What's checked at run time
 
