@@ -118,6 +118,55 @@ test "reconcile marks likely typing errors, and exits with 1" with scenarios {
   })
 }
 
+test "a comment doesn't hide the targets after a Unicode line end" with scenarios {
+  with_tool(() => {
+    expect run_command("reconcile", input: "433 # Eros\u{2028}99942 # Apophis\u{2029}2024 YR4\n")
+      == CommandResult {
+        stdout: """
+          TARGET    PACKED   LISTED AS
+          (433)     00433    433 (line 1)
+          (99942)   99942    99942 (line 2)
+          2024 YR4  K24Y04R  2024 YR4 (line 3)
+
+          """,
+        stderr: "asteroids: 3 targets, 0 duplicates merged, 0 doubtful, 0 unreadable\n",
+      }
+  })
+}
+
+test "a comment doesn't hide a link in the alias list" with scenarios {
+  with_tool(() => {
+    write_file("tonight", "2004 MN4 # first\r\n\u{c}99942 # again\u{b}A898 PA\n")
+    write_file("known", "433 = A898 PA # Eros\u{85}99942 = 2004 MN4\n")
+    expect run_command("reconcile tonight --aliases known") == CommandResult {
+      stdout: """
+        TARGET   PACKED  LISTED AS
+        (433)    00433   A898 PA (line 4)
+        (99942)  99942   2004 MN4 (line 1), 99942 (line 3)
+
+        """,
+      stderr: "asteroids: 2 targets, 1 duplicate merged, 0 doubtful, 0 unreadable\n",
+    }
+  })
+}
+
+test "sort ends a line at a form feed or a NEL, but not inside Å" with scenarios {
+  input = "2007 TA10 # 5500 Å filter\u{85}2007 TZ1\u{2028}433\u{c}# Eros\n"
+  with_tool(() => {
+    expect run_command("sort", input)
+      == CommandResult { stdout: "433\n2007 TZ1\n2007 TA10 # 5500 Å filter\n" }
+  })
+}
+
+test "bytes that aren't UTF-8 neither end a line nor hide the end of one" with scenarios {
+  stray: List<u8> =
+    each([0x85], [0xc2], [0xe2, 0x80], [0x80, 0xa8], [0xc0, 0x8a], [0xe0, 0x82, 0x85])
+  with_tool(() => {
+    expect run_command("convert", input: concat(["1 #", stray, "2\n3 #", stray, "\u{85}4"]))
+      == CommandResult { stdout: "00001\n00003\n00004\n" }
+  })
+}
+
 test "a half-month begins at midnight UTC, by the machine's clock" with scenarios {
   midnight = time.Date { year: 2040, month: 3, day: 16 }.start_of_day()
   with_tool(() => {
