@@ -11,6 +11,12 @@ test "links are followed across lines, in either direction and either form" {
   expect principal(list, "K07TF8A") == "2007 TA158"
 }
 
+test "no link is lost in a comment, whatever ends the lines" {
+  end = each("\n", "\r\n", "\r", "\u{b}", "\u{c}", "\u{85}", "\u{2028}", "\u{2029}")
+  list = ["# known", "1 = 2001 AA # one", "2001 AA = 2002 AA #", "2002 AA = 2003 AA"].join(end)
+  expect principal(list, "2003 AA") == "(1)"
+}
+
 test "without a number, the principal is the first in true sequence" {
   expect principal("2007 TA2 = 2007 TZ1 = 2007 TA10", "2007 TA10") == "2007 TZ1"
 }

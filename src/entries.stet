@@ -62,7 +62,7 @@ spec fn is_from(line: Line, all: [Str]) -> Bool {
 
 // A CR by itself ends a line too, or else a comment could hide the targets that follow it.
 fn split_lines(list: Str) -> List<Str> {
-  claim result == typed_lines(without_bom(list)) + if list.ends_with("\r") { [""] } else { [] }
+  claim result == typed_lines(without_bom(list))
 
   spec whole_lines = without_bom(list).line_list()
   proof lines_skip_a_bom(list)
@@ -86,9 +86,14 @@ spec fn typed_lines(list: [u8]) -> [[u8]] {
   decreases list.size
 
   if list.size == 0 { return [] }
-  end = list.find_where(byte => byte == '\n' or byte == '\r') else return [list]
-  is_crlf = list[end] == '\r' and list.get(end + 1) == '\n'
-  [list[..end]] + typed_lines(list[end + if is_crlf { 2 } else { 1 }..])
+  end = range_list(0, list.size).find_where(at => line_end(list[at..]) != "") else return [list]
+  [list[..end]] + typed_lines(list[end + line_end(list[end..]).size..])
+}
+
+// Returns the line end that `rest` begins with, or "" if there isn't one.
+spec fn line_end(rest: [u8]) -> Str {
+  ends = ["\r\n", "\n", "\r", "\u{b}", "\u{c}", "\u{85}", "\u{2028}", "\u{2029}"]
+  ends.first_where(end => rest.starts_with(end)) else ""
 }
 
 pub fn from_list(list: Str) -> List<Entry> {

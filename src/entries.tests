@@ -38,7 +38,7 @@ test "designations read the same with or without quotes" (typed: List<(Designati
 }
 
 type Blank = none_at_all | space | tab | no_break_space
-type Ending = lf | crlf | cr
+type Ending = lf | crlf | cr | vertical_tab | form_feed | nel | line_separator | paragraph_separator
 type Content = designation(Designation, Form) | oops | nothing
 data TypedLine { before: Blank, content: Content, after: Blank, has_comment: Bool, ending: Ending }
 
@@ -50,9 +50,14 @@ table blank_text(blank: Blank) -> Str {
 }
 
 table ending_text(ending: Ending) -> Str {
-  :lf   => "\n"
-  :crlf => "\r\n"
-  :cr   => "\r"
+  :lf                  => "\n"
+  :crlf                => "\r\n"
+  :cr                  => "\r"
+  :vertical_tab        => "\u{b}"
+  :form_feed           => "\u{c}"
+  :nel                 => "\u{85}"
+  :line_separator      => "\u{2028}"
+  :paragraph_separator => "\u{2029}"
 }
 
 test "a list that's built from values reads back as them" (typed: List<TypedLine>) {
@@ -66,11 +71,11 @@ test "a list that's built from values reads back as them" (typed: List<TypedLine
 
     if text != "" { expected.push((at + 1, text, meant)) }
 
-    comment = if line.has_comment { "#433 # 1" } else { "" }
+    comment = if line.has_comment { "#433 # Å … 1" } else { "" }
     whole = "{blank_text(line.before)}{text}{blank_text(line.after)}{comment}"
 
     // An empty line's LF would join the CR before it, to make one ending.
-    if list.ends_with("\r") and whole == "" { list.add(" ") }
+    if list.ends_with("\r") and whole == "" and line.ending == :lf { list.add(" ") }
     list.add("{whole}{ending_text(line.ending)}")
   }
 
@@ -79,8 +84,18 @@ test "a list that's built from values reads back as them" (typed: List<TypedLine
     == expected
 }
 
-test "nothing but LF and CR ends a line" {
-  found = from_list("1{each("\u{b}", "\u{c}", "\u{85}", "\u{2028}", ",", " ")}2")
+test "of all characters, just seven end a line and its comment" {
+  var ends = ""
+  for code in 0..=0x10_ffff {
+    character = Char.of(u32(code)) else continue
+    if lines("1 #{character}2").size > 1 { ends.push_char(character) }
+  }
+
+  expect ends == "\n\u{b}\u{c}\r\u{85}\u{2028}\u{2029}"
+}
+
+test "a comma or a space doesn't separate two entries" {
+  found = from_list("1{each(",", " ")}2")
   expect found.size == 1 and found[0].designation is none
 }
 

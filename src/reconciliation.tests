@@ -26,7 +26,7 @@ test "an unreadable entry is never merged, however plain its meaning" {
 fn occupied_lines(list: Str) -> List<Int> {
   var numbers = List<Int>(), number = 1, in_comment = false, after_cr = false
   for character in list.trim_prefix("\u{feff}").chars {
-    if character == '\r' or character == '\n' {
+    if character is '\n'..='\r' | '\u{85}' | '\u{2028}' | '\u{2029}' {
       if not (after_cr and character == '\n') { number += 1 }
       in_comment = false
     } else if character == '#' {
