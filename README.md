@@ -12,7 +12,7 @@ Build it with `stet release -o out/asteroids`, and put out/ on your PATH.
 
 ## Using it
 
-A list has one designation on each line, in either form, and `#` starts a comment. A command that's given no designations or file reads a list from standard input. In a shell, put quotes around `(433)` and `~0000`.
+A list has one designation on each line, in either form, and `#` starts a comment. A line, and so its comment, ends at LF, CR LF, CR, a vertical tab, a form feed, NEL (U+0085), U+2028 or U+2029, in alias lists too. A command that's given no designations or file reads a list from standard input. In a shell, put quotes around `(433)` and `~0000`.
 
 **convert** prints each designation in its other form, or all in one with `--to packed` or `--to readable`.
 
@@ -68,6 +68,7 @@ Designations
 - The sequence has permanent numbers first, by value. Provisional designations follow, by year, half-month, cycle count and then order letter. Surveys are last, as P-L, T-1, T-2 and T-3, each by number. A half-month's places skip I and leave no gap.
 
 What you type
+- A list is split into lines at each of the line ends above, and nowhere else, so no comment runs past one.
 - Each line of a list that has something before its comment becomes one entry, in order and with its line number, and no other line does. A line that holds just a designation is read as that one.
 - No command-line argument is dropped, changed or moved, apart from the spaces around it, and no number or packed form is cut out of a longer one. A designation that the shell split in two is one entry. A readable argument is an entry by itself, unless it's four digits and the next can't be read.
 - An alias list is refused exactly when something in it, outside a comment, can't be read.

@@ -60,22 +60,51 @@ spec fn is_from(line: Line, all: [Str]) -> Bool {
   line.text.size > 0 and line.text == content(typed) and line.whole == unicode.trim(typed)
 }
 
-// A CR by itself ends a line too, or else a comment could hide the targets that follow it.
+// Every line end that Unicode has counts, or else a comment could hide the targets that follow it.
 fn split_lines(list: Str) -> List<Str> {
   claim result == typed_lines(without_bom(list))
 
-  spec whole_lines = without_bom(list).line_list()
-  proof lines_skip_a_bom(list)
-  proof splitting_twice_finds_the_lines(without_bom(list))
+  var found = List<Str>(), rest = list.trim_prefix("\u{feff}")
+  while not rest.is_empty() {
+    decreases rest.size
+    invariant found + typed_lines(rest) == typed_lines(without_bom(list))
 
-  var found = List<Str>()
-  for at, line in list.lines() {
-    invariant found == whole_lines[..at].flat_map(each => each.parts('\r'))
-
-    found.extend(line.split('\r').list())
+    (line, after) = cut_line(rest)
+    found.push(line)
+    rest = after
   }
 
   found
+}
+
+// Returns the first line, and what follows its line end.
+fn cut_line(list: Str) -> (Str, Str) {
+  require not list.is_empty()
+  claim typed_lines(list) == [result.0.bytes] + typed_lines(result.1)
+  claim result.1.size < list.size
+  claim never panics
+
+  for at in 0..list.size {
+    invariant every before in 0..at { line_end(list.bytes[before..]) == "" }
+
+    size = line_end_size(list.bytes[at..])
+    proof utf8_match(list, line_end(list.bytes[at..]), at)
+    if size > 0 { return (list[..at], list[at + size..]) }
+  }
+
+  (list, "")
+}
+
+// NEL, U+2028 and U+2029 are matched whole, since other characters have the same last bytes.
+fn line_end_size(rest: [u8]) -> Size {
+  claim result == line_end(rest).size
+
+  match rest {
+    [0xe2, 0x80, 0xa8 | 0xa9, ..] => 3
+    ['\r', '\n', ..] | [0xc2, 0x85, ..] => 2
+    ['\n' | '\r' | 0x0b | 0x0c, ..] => 1
+    else => 0
+  }
 }
 
 spec fn without_bom(list: [u8]) -> [u8] {

@@ -1,7 +1,6 @@
 // What each command prints.
 import printf
 import time
-import unicode
 import ./aliases { Aliases }
 import ./diagnosis
 import ./entries { Entry }
@@ -111,7 +110,7 @@ pub fn explain(given: [Entry]) -> Report {
 pub fn sort(given: [Entry]) -> Report {
   // There's one line for each entry, in sequence, whatever its comment holds.
   claim result.output.bytes.line_list()
-    == entries.in_sequence(given).map(entry => sorted_line(entry.with_comment).bytes)
+    == entries.in_sequence(given).map(entry => printable(entry.with_comment).bytes)
   claim warns_of_each_unreadable(result, given)
 
   sorted = entries.in_sequence(given)
@@ -120,12 +119,12 @@ pub fn sort(given: [Entry]) -> Report {
   for at, entry in sorted {
     invariant report.output.bytes == as_lines(printed) and printed.size == at
     invariant every done, line in printed {
-      line == sorted_line(sorted[done].with_comment) and not line.has('\n') and not line.has('\r')
+      line == printable(sorted[done].with_comment) and not line.has('\n') and not line.has('\r')
     }
 
     invariant warns_of_each_unreadable(report, sorted[..at])
 
-    line = sorted_line(entry.with_comment)
+    line = printable(entry.with_comment)
     report.output.add("{line}\n")
     spec printed = printed + [line]
     if entry.designation is none { report.warn_unreadable(entry) }
@@ -133,17 +132,6 @@ pub fn sort(given: [Entry]) -> Report {
 
   proof lines_read_back(printed)
   report
-}
-
-// A form feed before a comment counts as a space, but U+FFFD there would spoil the designation.
-fn sorted_line(typed: Str) -> Text {
-  claim not result.has('\n') and not result.has('\r')
-  claim if is_plain(typed) { result == typed }
-
-  end = typed.find_or_end('#')
-  text = unicode.split_suffix_where(typed[..end], character => character.is_space()).0
-  gap = typed[text.size..end]
-  if printable(gap) == gap { printable(typed) } else { printable("{text} {typed[end..]}") }
 }
 
 pub fn reconcile(given: [Entry], aliases: Aliases, today: time.Date) -> Report {

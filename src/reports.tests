@@ -8,7 +8,7 @@ test "sort shows a line as typed, apart from its control characters" (
   var typed = "{form.write(meant)}\t# é"
   var shown = copy typed
   for byte in comment {
-    if byte == '\n' or byte == '\r' { continue }
+    if byte is '\n'..='\r' { continue }  // These end the line.
     typed.push(byte)
     if byte == '\t' or ' ' <= byte <= '~' { shown.push(byte) } else { shown.add("\u{fffd}") }
   }
@@ -17,8 +17,15 @@ test "sort shows a line as typed, apart from its control characters" (
 }
 
 test "sort leaves a target readable, whatever space is before its comment" {
-  space = each("\u{b}", "\u{c}", "\u{85}", "\u{2028}")
-  expect sort(entries.from_list("433{space}# Eros")).output == "433 # Eros\n"
+  for code in 0..=0xffff {
+    space = Char.of(u32(code)) else continue
+    if not space.is_space() { continue }
+
+    typed = "433{space}# Eros"
+    ends_the_line = space is '\n'..='\r' | '\u{85}' | '\u{2028}' | '\u{2029}'
+    expect sort(entries.from_list(typed)).output
+      == if ends_the_line { "433\n" } else { "{typed}\n" }
+  }
 }
 
 test "sort doesn't make an entry readable by moving its byte order mark to the top" {
