@@ -34,6 +34,41 @@ test "convert keeps the place of what it can't read, and shows it safely" with s
   })
 }
 
+test "a slip without quotes is one unreadable entry, as it is in a list" with scenarios {
+  (typed, meant) = each(("2024 YR 4", "2024 YR4"), ("2007 T0418", "2007 TO418"), ("1998 S1", ""))
+  (command, stdout) = each(("convert", "?\n"), ("explain", ""))
+  with_tool(() => {
+    stderr = run_command(command, input: typed).stderr.replace("line 1: ", "")
+    expect run_command("{command} {typed}") == CommandResult { exit_code: 1, stdout, stderr }
+    expect meant == "" or stderr.ends_with("Did you mean {meant}?\n")
+  })
+}
+
+test "convert goes on past each slip without quotes" with scenarios {
+  with_tool(() => {
+    done = run_command("convert 2007 T0418 1998 S1 433 A898 PA 1")
+    expect done.stdout == "?\n?\n00433\n?\n"
+    expect done.exit_code == 1 and done.stderr.contains("TO418")
+  })
+}
+
+test "there's still a way to ask for two asteroids" with scenarios {
+  (typed, stdout) = each(
+    ("'2019 OK' 433", "K19O00K\n00433\n"),
+    ("2019 OK '(433)'", "K19O00K\n00433\n"),
+    ("2019 OK 1998 SQ 99942", "K19O00K\nJ98S00Q\n(99942)\n"),
+    ("2024 YR4 4", "K24Y04R\n00004\n"),
+    ("02007 T0418", "(2007)\n(290418)\n"),
+    ("2060 K07Tf8A", "02060\n2007 TA418\n"),
+    ("2060 A898 PA", "02060\nI98P00A\n"),
+    ("1862 a0017", "01862\n(360017)\n"),
+    ("2040 P-L 4", "PLS2040\n00004\n"),
+  )
+  with_tool(() => {
+    expect run_command("convert {typed}") == CommandResult { stdout }
+  })
+}
+
 test "explain separates its answers, and goes on past what it can't read" with scenarios {
   with_tool(() => {
     (first, second) = (run_command("explain 433"), run_command("explain", input: "K07Tf8A"))
