@@ -1,6 +1,6 @@
 // Splits what the user typed, in a list or on the command line, into entries.
 import unicode
-import ./designation { Designation, is_before }
+import ./designation { Designation, HalfMonthLetter, OrderLetter, is_before }
 import ./forms
 import ./readable
 import ./slips
@@ -150,19 +150,33 @@ pub fn from_arguments(arguments: [Text]) -> List<Entry> {
   // No number or packed form is cut out of a longer argument, as 418 could be from '2007 TA 418'.
   claim every entry in result { entry.text.has(' ') or trimmed(arguments).has(entry.text) }
 
-  // A readable argument is an entry by itself, unless it's four digits and the next can't be read.
+  // A designation that was quoted, with its space, is an entry by itself, whatever is around it.
+  claim every text in trimmed(arguments) {
+    if text.has(' ') and forms.parse(text) is not none {
+      any entry in result { entry.text == text }
+    }
+  }
+
+  // So is any other readable argument, unless it could be a piece of a mistyped designation.
   claim every at, text in trimmed(arguments) {
     if stands_alone(trimmed(arguments), at) {
       any entry in result { entry.text == text }
     }
   }
 
-  // A designation that the shell split is one entry, so its year doesn't pass for a number.
+  // A designation that the shell split is one entry, so no piece of it passes for a number.
   claim every at in 1..arguments.size {
     every whole: Text {
       if is_split_at(trimmed(arguments), at, whole) {
-        any entry in result { entry.text == whole }
+        any entry in result { entry.text.bytes == rejoined(trimmed(arguments), at) }
       }
+    }
+  }
+
+  // So are a year and the letters after it, however they were mistyped.
+  claim every at in 1..arguments.size {
+    if could_be_letters(trimmed(arguments), at) {
+      any entry in result { entry.text.bytes == rejoined(trimmed(arguments), at) }
     }
   }
 
@@ -194,11 +208,48 @@ fn trimmed(arguments: [Text]) -> List<Text> {
 
 spec fn spaced(texts: [Text]) -> [u8] { texts.flat_map(text => text.bytes + [' ']) }
 
+spec fn has_digits(text: [u8], fewest: Int, most: Int) -> Bool {
+  fewest <= text.size <= most and every byte in text { '0' <= byte <= '9' }
+}
+
 spec fn stands_alone(typed: [Text], at: Size) -> Bool {
   text = typed.get(at) else return false
   is_followed_by_unreadable = typed.get(at + 1) is some(next) and forms.parse(next) is none
-  is_four_digits = text.size == 4 and text.bytes.all(byte => byte.is_digit())
-  forms.parse(text) is not none and not (is_four_digits and is_followed_by_unreadable)
+  forms.parse(text) is not none
+    and not (has_digits(text, 4, 4) and is_followed_by_unreadable)
+    and not could_be_letters(typed, at)
+    and not could_be_letters(typed, at + 1)
+    and not could_be_cycle_count(typed, at)
+}
+
+// The argument follows a year in digits, begins with a letter, and is at best a packed number.
+spec fn could_be_letters(typed: [Text], at: Int) -> Bool {
+  year = typed.get(at - 1) else return false
+  text = typed.get(at) else return false
+  has_digits(year, 4, 4)
+    and (year.parse_digits(10) is some(number) and 1925 <= number <= 2099)
+    and text.bytes is ['A'..='Z' | 'a'..='z', ..]
+    and forms.parse(text) is not some(:provisional(_) | :survey(_, _))
+    and readable.parse_year(text) is none
+}
+
+// The argument is one to three digits, and follows a year and just its two letters.
+spec fn could_be_cycle_count(typed: [Text], at: Int) -> Bool {
+  year = typed.get(at - 2) else return false
+  letters = typed.get(at - 1) else return false
+  text = typed.get(at) else return false
+  has_digits(text, 1, 3)
+    and readable.parse_year(year) is not none
+    and letters.size == 2
+    and HalfMonthLetter.of(letters[0]) is not none
+    and OrderLetter.of(letters[1]) is not none
+}
+
+// Returns the argument with the one before it, and with any cycle count after it.
+spec fn rejoined(typed: [Text], at: Int) -> [u8] {
+  if not (0 < at < typed.size) { return [] }
+  pair = typed[at - 1].bytes + [' '] + typed[at].bytes
+  if could_be_cycle_count(typed, at + 1) { pair + [' '] + typed[at + 1].bytes } else { pair }
 }
 
 spec fn is_split_at(typed: [Text], at: Size, whole: Text) -> Bool {
