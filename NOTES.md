@@ -5,7 +5,6 @@
 - What if the aliases link two permanent numbers, which can't be one asteroid? For now they merge, as the aliases say, and the target is marked.
 - Which designation should name a merged target? For now it's the first in sequence of all its aliases, which is its permanent number if it has one. For an unnumbered asteroid, that may not be the Minor Planet Center's principal designation.
 - Should `1566 Icarus` on the command line be a number and a name? A year can't be told from a four-digit number, so for now it's one unreadable entry, though `433 Eros` is two.
-- Should a slip that leaves every argument readable be doubted? Without quotes, `2007 TA 418` is 2007 TA and (418), and `2007 T0418`, with a zero for O, is (2007) and (290418). For now each is two asteroids, with exit code 0. Requiring quotes, or parentheses around numbers, would catch them. In a list both are unreadable.
 - Should a cycle count above 619 be read for every year from 2000 to 2061? For now it is, as in `_7T0000` for 2007 TA620. The Minor Planet Center may use that form only for 2010 to 2035, whose year is a capital letter.
 
 ## Rules that must always hold
@@ -16,6 +15,7 @@
 5. No target on my list is lost, even if it can't be read.
 6. A likely typing error is marked, and never corrected for me.
 7. No target or alias is lost in a comment, whichever line ends my list uses.
+8. Joining arguments never drops, changes or corrects what I typed, and a valid designation given as one quoted argument with a space in it is always an entry by itself.
 
 ## Other rules that a user would notice
 - Only what can be packed is read: numbers from 1 to 15,396,335, years from 1800 to 2099, and survey numbers from 1000 to 9999. Cycle counts end at 619, or for 2000 to 2061 at order letter L of cycle 591,673. Comets and satellites aren't read.
@@ -23,6 +23,9 @@
 - A readable designation needs exactly one space, so `2007TA418` is marked and not merged.
 - Bare digits are a permanent number, even `2007`. Five digits count as packed, so `convert 12345` prints `(12345)`.
 - On the command line, `2007 TA418` needs no quotes. An unreadable argument is joined to one before it that could be a year, if it begins with two letters or a letter and `-`, or if together they're one slip from a designation. Any four bytes with a digit could be a year, unless they begin with `(`. A year such as `A898` always starts a new entry.
+- An argument of just four digits, from 1925 to 2099, is also joined to a next one that begins with an ASCII letter, unless that's a provisional or survey designation, in either form, or a year such as `A898`.
+- Where two arguments were joined into a valid provisional designation with no cycle count, a next argument of just one to three digits is joined to them too.
+- Joined arguments are one entry, with the reason and suggestions that it would have in a list. The spaces around an argument are dropped before any joining, so `2019 OK ' 433'` is one entry too.
 - A line ends at the line ends that README.md lists, and at nothing else: not at a byte 0x85 that's inside another character or isn't UTF-8. Each counts once in line numbers, and so does CR LF. So `433<FF># Eros` is two lines.
 - Spaces around an entry, and a byte order mark at the start of a list, are ignored.
 - `convert` prints `?` for an unreadable entry. It, `explain` and `sort` give the reason on standard error, and carry on.

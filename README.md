@@ -14,6 +14,12 @@ Build it with `stet release -o out/asteroids`, and put out/ on your PATH.
 
 A list has one designation on each line, in either form, and `#` starts a comment. A line, and so its comment, ends at LF, CR LF, CR, a vertical tab, a form feed, NEL (U+0085), U+2028 or U+2029, in alias lists too. A command that's given no designations or file reads a list from standard input. In a shell, put quotes around `(433)` and `~0000`.
 
+On the command line, `2007 TA418` needs no quotes. So arguments that could be one designation with a slip are joined, and refused as they would be in a list:
+- A year from 1925 to 2099, and a next argument that begins with a letter, as in `2007 T0418` or `1998 S1`. A provisional or survey designation, or a year such as `A898`, still starts a new entry.
+- An unquoted provisional designation with no cycle count, and one to three digits after it, as in `2024 YR 4`.
+
+When you do mean two asteroids, write `'2019 OK' 433`, `2019 OK '(433)'` or `02007 T0418`. Other slips, such as a space before a four-digit cycle count, can still read as two asteroids. Quotes around each designation prevent that.
+
 **convert** prints each designation in its other form, or all in one with `--to packed` or `--to readable`.
 
     $ asteroids convert '2007 TA418' K07TF8A a0017
@@ -70,7 +76,8 @@ Designations
 What you type
 - A list is split into lines at each of the line ends above, and nowhere else, so no comment runs past one.
 - Each line of a list that has something before its comment becomes one entry, in order and with its line number, and no other line does. A line that holds just a designation is read as that one.
-- No command-line argument is dropped, changed or moved, apart from the spaces around it, and no number or packed form is cut out of a longer one. A designation that the shell split in two is one entry. A readable argument is an entry by itself, unless it's four digits and the next can't be read.
+- No command-line argument is dropped, changed or moved, apart from the spaces around it, and no number or packed form is cut out of a longer one. A designation that the shell split in two is one entry, and so are the arguments in each of the two cases above.
+- Outside those two cases, a readable argument is an entry by itself, unless it's four digits and the next can't be read. A quoted designation with a space in it always is.
 - An alias list is refused exactly when something in it, outside a comment, can't be read.
 
 The commands
@@ -89,7 +96,7 @@ The commands
 
 - That the two forms are the Minor Planet Center's: by examples, and against 1.1 million forms made another way.
 - Which valid targets are marked. Drawn lists are compared with a model, which checks that each near miss is marked and that nothing else is, for every look-alike pair and both forms. Half-months that haven't begun, and a second permanent number, are tested on drawn input too.
-- The reasons and suggestions for unreadable entries, the joining of a mistyped designation that the shell split, the explanations, and the other exit codes.
+- The reasons and suggestions for unreadable entries, the joining of any other mistyped designation that the shell split, the explanations, and the other exit codes.
 
 ## What's checked at run time
 

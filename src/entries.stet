@@ -181,22 +181,45 @@ pub fn from_arguments(arguments: [Text]) -> List<Entry> {
   }
 
   typed = trimmed(arguments)
-  var texts = List<Text>()
-  for at, text in typed {
-    invariant spaced(texts) == spaced(typed[..at])
+  var texts = List<Text>(), at = 0
+  while at < typed.size {
+    invariant 0 <= at <= typed.size and spaced(texts) == spaced(typed[..at])
     invariant every each in texts { each.has(' ') or typed.has(each) }
     invariant are_gathered(texts, typed, at)
 
-    proof split_designations_are_recognized(typed, at)
-
-    if texts.last() is some(previous) and is_split_designation(previous, text) {
-      texts[texts.size - 1].add(" {text}")
-    } else {
-      texts.push(text)
-    }
+    (text, end) = entry_at(typed, at)
+    texts.push(text)
+    at = end
   }
 
   texts.map(text => Entry(none, text, text))
+}
+
+// Returns the text of the entry that begins with argument `at`, and where the next one begins.
+fn entry_at(typed: [Text], at: Size) -> (Text, Size) {
+  require at < typed.size
+  proved require is_between_entries(typed, at)
+  claim at < result.1 <= typed.size and is_between_entries(typed, result.1)
+  claim result.0.bytes + [' '] == spaced(typed[at..result.1])
+  claim result.0.has(' ') or result.0 == typed[at]
+  claim every piece in at..result.1 { belongs_in(result.0, typed, piece) }
+
+  proof split_designations_are_recognized(typed, at + 1)
+  proof split_designations_are_recognized(typed, at + 2)
+  proof split_designations_are_recognized(typed, at + 3)
+
+  first = typed[at]
+  second = typed.get(at + 1) else return (first, at + 1)
+  if not (is_split_designation(first, second) or is_year_and_letters(first, second)) {
+    return (first, at + 1)
+  }
+
+  pair = "{first} {second}"
+  if typed.get(at + 2) is some(third) and is_split_cycle_count(pair, third) {
+    return ("{pair} {third}", at + 3)
+  }
+
+  (pair, at + 2)
 }
 
 fn trimmed(arguments: [Text]) -> List<Text> {
@@ -263,6 +286,22 @@ fn is_split_designation(first: Str, second: Str) -> Bool {
   could_be_year(first)
     and not starts_an_entry(second)
     and (starts_with_letters(second) or slips.is_near_miss("{first} {second}"))
+}
+
+// T0418 is a packed number, but after 2007 it may as well be TO418 with a zero for its O.
+fn is_year_and_letters(first: Str, second: Str) -> Bool {
+  first.bytes is ['0'..='9', ..]
+    and readable.parse_year(first) is not none
+    and (second.bytes is [letter, ..] and letter.is_letter())
+    and (not starts_an_entry(second) or forms.parse(second) is some(:numbered(_)))
+}
+
+// 2024 YR4 can come out as 2024 YR 4 when it's copied with a subscript.
+fn is_split_cycle_count(pair: Str, next: Str) -> Bool {
+  1 <= next.size <= 3
+    and next.bytes.all(byte => byte.is_digit())
+    and forms.parse(pair) is some(:provisional(p))
+    and p.cycle == 0
 }
 
 // This allows for a mistyped year, and for a survey's number.

@@ -5,9 +5,9 @@ fn with_tool(scene: fn()) { scenarios.run(main, autostart: false, scene) }
 
 test "convert prints each designation in its other form" with scenarios {
   with_tool(() => {
-    expect run_command("convert '2007 TA418' K07Tf8A K07TF8A 1995 XA 433 a0017 12345")
+    expect run_command("convert '2007 TA418' K07Tf8A K07TF8A 433 1995 XA a0017 12345")
       == CommandResult {
-        stdout: "K07Tf8A\n2007 TA418\n2007 TA158\nJ95X00A\n00433\n(360017)\n(12345)\n",
+        stdout: "K07Tf8A\n2007 TA418\n2007 TA158\n00433\nJ95X00A\n(360017)\n(12345)\n",
       }
   })
 }

@@ -19,19 +19,26 @@ proof fn split_designations_are_recognized(typed: [Text], at: Size) {
   }
 }
 
-// What `texts` holds after the first `count` arguments. Only its last item can still grow.
-spec fn are_gathered(texts: [Text], typed: [Text], count: Size) -> Bool {
-  last = texts.last() else return count == 0
-  previous = typed.get(count - 1) else return false
-  (last == previous or (last.size > 4 and not starts_an_entry(previous)))
-    and (every done in 0..count {
-      if stands_alone(typed, done) {
-        texts[..texts.size - 1].has(typed[done]) or (done == count - 1 and last == previous)
-      }
-    })
-    and every done in 1..count {
-      every whole: Text {
-        if is_split_at(typed, done, whole) { texts.has(whole) and whole.size > 4 }
-      }
+// No claim joins this argument to the one before it.
+spec fn is_between_entries(typed: [Text], at: Size) -> Bool {
+  not could_be_letters(typed, at)
+    and not could_be_cycle_count(typed, at)
+    and not could_be_cycle_count(typed, at + 1)
+    and every whole: Text { not is_split_at(typed, at, whole) }
+}
+
+// `text` is the entry that the claims want this argument to be in.
+spec fn belongs_in(text: Text, typed: [Text], at: Size) -> Bool {
+  (if stands_alone(typed, at) { text == typed[at] })
+    and (if could_be_letters(typed, at) { text.bytes == rejoined(typed, at) })
+    and every whole: Text {
+      if is_split_at(typed, at, whole) { text.bytes == rejoined(typed, at) }
     }
+}
+
+// What `texts` holds after the first `count` arguments.
+spec fn are_gathered(texts: [Text], typed: [Text], count: Size) -> Bool {
+  is_between_entries(typed, count) and every done in 0..count {
+    any text in texts { belongs_in(text, typed, done) }
+  }
 }
