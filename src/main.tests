@@ -69,6 +69,17 @@ test "there's still a way to ask for two asteroids" with scenarios {
   })
 }
 
+test "the reason for a mistyped packed number agrees with its suggestion" with scenarios {
+  with_tool(() => {
+    expect run_command("convert A03O5") == CommandResult {
+      exit_code: 1,
+      stdout: "?\n",
+      stderr: "asteroids: can't read \"A03O5\": it isn't shaped like 2007 TA418, K07Tf8A, (433), "
+        + "00433 or 2040 P-L. Did you mean A0305?\n",
+    }
+  })
+}
+
 test "explain separates its answers, and goes on past what it can't read" with scenarios {
   with_tool(() => {
     (first, second) = (run_command("explain 433"), run_command("explain", input: "K07Tf8A"))
