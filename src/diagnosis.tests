@@ -1,3 +1,7 @@
+import ./designation { Designation }
+import ./forms
+import ./packed
+
 test "a wrong number" {
   expect why_unreadable(each("0", "00000", "(15396336)", "99999999999999999999999"))
     == "permanent numbers run from 1 to 15,396,335"
@@ -26,4 +30,27 @@ test "a wrong shape" {
   expect why_unreadable("K07Tf8") == "a packed provisional designation has seven characters"
   expect why_unreadable("2040 P\u{2013}L") == "it has a character that isn't plain ASCII"
   expect why_unreadable(each("Eros", "(433) Eros", "1566 Icarus", "()", "1P")) == no_resemblance
+}
+
+test "a packed form with one wrong character isn't told that its length is wrong" (
+  meant: Designation,
+) {
+  spelling = packed.write(meant)
+  for at in 0..spelling.size {
+    for wrong in u8(' ')..=u8('~') {
+      typed = "{spelling[..at]}{Char(wrong)}{spelling[at + 1..]}"
+      expect forms.parse(typed) is not none or not why_unreadable(typed).contains("characters")
+    }
+  }
+}
+
+test "what begins like a packed provisional form is told its length, unless it has a number's" {
+  size = each(4, 5, 6, 8, 9)
+  typed = each("K07Tf8AAA", "k07tf8aaa", "A03O5AAAA")[..size]
+  expect why_unreadable(typed)
+    == if size == 5 {
+      no_resemblance
+    } else {
+      "a packed provisional designation has seven characters"
+    }
 }
