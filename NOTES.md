@@ -29,6 +29,7 @@
 - A line ends at the line ends that README.md lists, and at nothing else: not at a byte 0x85 that's inside another character or isn't UTF-8. Each counts once in line numbers, and so does CR LF. So `433<FF># Eros` is two lines.
 - Spaces around an entry, and a byte order mark at the start of a list, are ignored.
 - `convert` prints `?` for an unreadable entry. It, `explain` and `sort` give the reason on standard error, and carry on.
+- An entry of exactly five characters is never told that a packed provisional designation has seven. It gets the general reason instead, "it isn't shaped like …".
 - `sort` keeps duplicates in the order typed, keeps a comment that's beside an entry, and drops other comments and blank lines. `convert` and `reconcile` drop all comments.
 - Surveys sort as P-L, T-1, T-2 and T-3, each by number. Unreadable entries come last, in the order typed, and never merge, even with each other.
 - An alias list with anything unreadable in it is refused whole, with each fault listed. There's at most one alias list, and without one only equal designations merge.

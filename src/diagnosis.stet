@@ -37,6 +37,9 @@ fn readable_problem(text: [u8]) -> Text? {
 }
 
 fn packed_problem(text: [u8]) -> Text? {
+  // That's a packed number's length, so A03O5 isn't a provisional designation that was cut short.
+  if text.size == 5 { return none }
+
   if text is not [century, '0'..='9', '0'..='9', half_month, ..] { return none }
   if not (century.is_letter() and half_month.is_letter()) { return none }
 
