@@ -1,11 +1,7 @@
 # Notes
 
 ## Open questions
-- Should proper names, such as Eros, be read? SPEC.md speaks only of designations, so for now `Eros` and `(433) Eros` are unreadable. A name can go in a comment.
-- What if the aliases link two permanent numbers, which can't be one asteroid? For now they merge, as the aliases say, and the target is marked.
-- Which designation should name a merged target? For now it's the first in sequence of all its aliases, which is its permanent number if it has one. For an unnumbered asteroid, that may not be the Minor Planet Center's principal designation.
-- Should `1566 Icarus` on the command line be a number and a name? A year can't be told from a four-digit number, so for now it's one unreadable entry, though `433 Eros` is two.
-- Should a cycle count above 619 be read for every year from 2000 to 2061? For now it is, as in `_7T0000` for 2007 TA620. The Minor Planet Center may use that form only for 2010 to 2035, whose year is a capital letter.
+None.
 
 ## Rules that must always hold
 1. Converting a designation never changes which asteroid it names, and converting it back gives what I started with.
@@ -19,6 +15,8 @@
 
 ## Other rules that a user would notice
 - Only what can be packed is read: numbers from 1 to 15,396,335, years from 1800 to 2099, and survey numbers from 1000 to 9999. Cycle counts end at 619, or for 2000 to 2061 at order letter L of cycle 591,673. Comets and satellites aren't read.
+- A cycle count above 619 is read for every year from 2000 to 2061, as in `_7T0000` for 2007 TA620.
+- Proper names aren't read, so `Eros` and `(433) Eros` are unreadable. A name can go in a comment. On the command line `1566 Icarus` is one unreadable entry, though `433 Eros` is two entries.
 - A year before 1925 is written with an A, as in A904 OA. `1904 OA` belongs to an older scheme, and is unreadable.
 - A readable designation needs exactly one space, so `2007TA418` is marked and not merged.
 - Bare digits are a permanent number, even `2007`. Five digits count as packed, so `convert 12345` prints `(12345)`.
@@ -33,6 +31,8 @@
 - `sort` keeps duplicates in the order typed, keeps a comment that's beside an entry, and drops other comments and blank lines. `convert` and `reconcile` drop all comments.
 - Surveys sort as P-L, T-1, T-2 and T-3, each by number. Unreadable entries come last, in the order typed, and never merge, even with each other.
 - An alias list with anything unreadable in it is refused whole, with each fault listed. There's at most one alias list, and without one only equal designations merge.
+- Aliases that link two permanent numbers merge, and the target is marked.
+- A merged target is named by the first of its aliases in sequence, which is its permanent number if it has one. For an unnumbered asteroid, that may not be the Minor Planet Center's principal designation.
 - Swapped digits in a valid permanent number aren't marked, since pairs such as 12 and 21 are common. That includes the base-62 digits after `~`.
 - A near miss goes by the spelling that was typed. Beside `2007 TA418`, `K07TF8A` is marked, but its readable form `2007 TA158` isn't.
 - Where one of the guesses for an unreadable target is on either list, the guesses that aren't are left out. A near miss of a designation on either list is always among them.

@@ -10,6 +10,8 @@ Build it with `stet release -o out/asteroids`, and put out/ on your PATH.
 | Provisional designation | `2007 TA418`, `A898 PA`, `2026 CA620` | `K07Tf8A`, `I98P00A`, `_QC0000` |
 | Survey designation | `2040 P-L`, `3138 T-1` | `PLS2040`, `T1S3138` |
 
+Cycle counts above 619, which pack with a `_`, are read for 2000 to 2061. The Minor Planet Center may use that form for fewer years.
+
 ## Using it
 
 A list has one designation on each line, in either form, and `#` starts a comment. A line, and so its comment, ends at LF, CR LF, CR, a vertical tab, a form feed, NEL (U+0085), U+2028 or U+2029, in alias lists too. A command that's given no designations or file reads a list from standard input. In a shell, put quotes around `(433)` and `~0000`.
