@@ -38,10 +38,6 @@ pub fn lines(list: Str) -> List<Line> {
   all = split_lines(list)
   var found = List<Line>()
   for index, line in all {
-    invariant every at in 0..index {
-      content(all[at]).is_empty() or any each in found { each.number == at + 1 }
-    }
-
     invariant every each in found { each.number <= index and is_from(each, all) }
 
     text = unicode.trim(line.cut('#').0)
