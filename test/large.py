@@ -7,7 +7,7 @@ import os
 import random
 import string
 import subprocess
-from itertools import chain, islice, product
+from itertools import chain, cycle, islice, product
 
 DIGITS = string.digits
 BASE_62 = DIGITS + string.ascii_uppercase + string.ascii_lowercase
@@ -24,7 +24,7 @@ def numbers(count):
 
 
 def half_month_of_2007(letter):
-    names = (f"2007 {letter}{order}{cycle or ''}" for cycle in range(700) for order in LETTERS)
+    names = (f"2007 {letter}{order}{trips or ''}" for trips in range(700) for order in LETTERS)
     forms = chain(
         spelled(["K07" + letter], BASE_62, DIGITS, LETTERS),
         spelled(["_7" + letter], *[BASE_62] * 4),
@@ -34,7 +34,7 @@ def half_month_of_2007(letter):
 
 def run(arguments, lines, exit_code=0):
     command = [os.environ["PROGRAM"], *arguments.split()]
-    done = subprocess.run(command, input="\n".join(lines), capture_output=True, text=True)
+    done = subprocess.run(command, input="\n".join(lines), capture_output=True, encoding="utf-8")
     assert done.returncode == exit_code, (arguments, done.returncode, done.stderr[:500])
     return done.stdout.splitlines()
 
@@ -51,6 +51,14 @@ assert run("convert", packed) == readable
 
 mixed = [pair[index % 2] for index, pair in enumerate(pairs)]
 assert run("sort", shuffled(mixed)) == mixed
+
+# With no LF at all, each comment still ends with its line.
+ends = cycle("\r\v\f\x85\u2028\u2029")
+assert run("convert", ["".join(f"{name} # Å{next(ends)}" for name in readable)]) == packed
+
+assert run("convert" + " 2024 YR 4 2007 T0418 433" * 10_000, [], exit_code=1) == [
+    "?", "?", "00433"
+] * 10_000
 
 headings = [line for line in run("explain", mixed[::11]) if "packed as" in line]
 assert [heading.split()[-1] for heading in headings] == packed[::11]
