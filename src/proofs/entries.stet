@@ -19,7 +19,7 @@ proof fn split_designations_are_recognized(typed: [Text], at: Size) {
   }
 }
 
-// No claim joins this argument to the one before it.
+// No claim joins this argument to the one before it, even as the letters before a cycle count.
 spec fn is_between_entries(typed: [Text], at: Size) -> Bool {
   not could_be_letters(typed, at)
     and not could_be_cycle_count(typed, at)
