@@ -1,7 +1,7 @@
 # Notes
 
 ## Open questions
-None.
+- Should two catalog forms be marked if they give one designation to different numbers, as `99942 (2004 MN4)` and `99924 (2004 MN4)` do? The ticket marks them only if that designation leads to another row's target. So with just those two, and no aliases, both rows are clean.
 
 ## Rules that must always hold
 1. Converting a designation never changes which asteroid it names, and converting it back gives what I started with.
@@ -12,11 +12,19 @@ None.
 6. A likely typing error is marked, and never corrected for me.
 7. No target or alias is lost in a comment, whichever line ends my list uses.
 8. Joining arguments never drops, changes or corrects what I typed, and a valid designation given as one quoted argument with a space in it is always an entry by itself.
+9. A name by itself is never guessed: it stands only for the one number that my aliases give it.
+10. A target that my aliases contradict is never read as any asteroid.
+11. A plain designation, readable or packed, means the same asteroid with any alias list.
 
 ## Other rules that a user would notice
 - Only what can be packed is read: numbers from 1 to 15,396,335, years from 1800 to 2099, and survey numbers from 1000 to 9999. Cycle counts end at 619, or for 2000 to 2061 at order letter L of cycle 591,673. Comets and satellites aren't read.
 - A cycle count above 619 is read for every year from 2000 to 2061, as in `_7T0000` for 2007 TA620.
-- Proper names aren't read, so `Eros` and `(433) Eros` are unreadable. A name can go in a comment. On the command line `1566 Icarus` is one unreadable entry, though `433 Eros` is two entries.
+- A catalog form, such as `99942 Apophis (2004 MN4)`, stands for its number, or else its designation. In an alias list it links the two, and gives its name to the number. On a target list it links nothing and teaches no name.
+- A name goes only to the number in its own catalog form, and not to numbers that are linked to that one. So with `(433) Eros = 434`, `Eros` is (433), and `(434) Eros` is unreadable.
+- Names match ignoring ASCII case, and otherwise exactly, so `Šteins` matches neither `šteins` nor an S with a combining caron. `io` finds Io, but `IO` is two capitals, and so isn't a name.
+- A name by itself refuses an alias list with the reason that any other such text gets, and never with "no alias gives that name".
+- Near misses and half-months go by the part that a catalog form stands for, so `2092 YR4` and `(2092 YR4)` share one mark. Only that part counts as "on this list", as does the number that a name stands for.
+- A catalog form with a number is marked if its designation equals or is linked to another row's target: once for each such designation, in the order typed, after the row's other marks.
 - A year before 1925 is written with an A, as in A904 OA. `1904 OA` belongs to an older scheme, and is unreadable.
 - A readable designation needs exactly one space, so `2007TA418` is marked and not merged.
 - Bare digits are a permanent number, even `2007`. Five digits count as packed, so `convert 12345` prints `(12345)`.
