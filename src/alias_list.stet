@@ -1,11 +1,13 @@
 // Reads an alias list, in which each line has one asteroid's designations, with = between them.
+// Any of them may be a catalog form.
 import unicode
 import ./aliases { Aliases, Link }
+import ./catalog { Parts }
 import ./designation { Designation, is_before }
-import ./entries { Entry, Line }
-import ./forms
+import ./entries { Line }
 
-pub data UnreadableAliases { unreadable: List<Entry> }
+pub data UnreadableAlias { line_number: Int, text: Text }
+pub data UnreadableAliases { unreadable: List<UnreadableAlias> }
 
 // One unreadable alias fails the whole list, since skipping it could leave duplicates unmerged.
 pub fn parse(list: Str) -> Aliases {
@@ -37,7 +39,7 @@ pub fn parse(list: Str) -> Aliases {
     }
   }
 
-  var links = List<Link>(), unreadable = List<Entry>()
+  var links = List<Link>(), unreadable = List<UnreadableAlias>()
   for at, line in entries.lines(list) {
     invariant unreadable.is_empty() == not any done in 0..at { has_unreadable(all[done]) }
     invariant every link in links {
@@ -46,20 +48,25 @@ pub fn parse(list: Str) -> Aliases {
 
     invariant every done in 0..at { is_linked(all[done], links) }
 
-    parts = parts_of(line)
-    unreadable.extend(parts.filter(part => part.designation is none))
-    links.append(links_between(line, parts))
+    parsed = parse_line(line)
+    if parsed.has(none) { unreadable.append(unreadable_in(line)) }
+    links.append(links_between(line, parsed))
   }
 
   if not unreadable.is_empty() { fail UnreadableAliases { unreadable } }
   Aliases(links)
 }
 
-spec fn meanings(line: Line) -> [Designation?] {
-  line.text.split('=').remaining().map(part => forms.parse(unicode.trim(part)))
+spec fn meanings(line: Line) -> [Parts?] {
+  line.text.split('=').remaining().map(text => catalog.parse(unicode.trim(text)))
 }
 
-spec fn names(line: Line, designation: Designation) -> Bool { meanings(line).has(designation) }
+spec fn names(line: Line, designation: Designation) -> Bool {
+  any parts in meanings(line) {
+    parts?.meant == designation or parts?.unnumbered == designation
+  }
+}
+
 spec fn has_unreadable(line: Line) -> Bool { meanings(line).has(none) }
 
 spec fn no_line_leaves(all: [Line], group: Set<Designation>) -> Bool {
@@ -71,24 +78,31 @@ spec fn no_line_leaves(all: [Line], group: Set<Designation>) -> Bool {
 }
 
 spec fn is_linked(line: Line, links: [Link]) -> Bool {
-  a = meanings(line)[0] else return true
+  a = meanings(line)[0]?.meant else return true
   every b: Designation {
     if names(line, b) { links.has(Link { a, b }) }
   }
 }
 
-fn parts_of(line: Line) -> List<Entry> {
-  claim result.map(part => part.designation) == meanings(line)
+fn parse_line(line: Line) -> List<Parts?> {
+  claim result == meanings(line)
 
-  line.text.split('=').map(part => Entry(line.number, unicode.trim(part), part))
+  line.text.split('=').map(text => catalog.parse(unicode.trim(text)))
+}
+
+fn unreadable_in(line: Line) -> List<UnreadableAlias> {
+  claim result.is_empty() == not has_unreadable(line)
+
+  texts = line.text.split('=').filter(text => catalog.parse(unicode.trim(text)) is none)
+  texts.map(text => UnreadableAlias { line_number: line.number, text: unicode.trim(text) })
 }
 
 // The first is linked to itself too, so that a designation by itself is known.
-fn links_between(line: Line, parts: [Entry]) -> List<Link> {
-  proved require parts.map(part => part.designation) == meanings(line)
+fn links_between(line: Line, parsed: [Parts?]) -> List<Link> {
+  proved require parsed == meanings(line)
   claim every link in result { names(line, link.a) and names(line, link.b) }
   claim is_linked(line, result)
 
-  found = parts.filter_map(part => part.designation)
+  found = parsed.filter_map(parts => parts?.meant) + parsed.filter_map(parts => parts?.unnumbered)
   found.map(name => Link { a: found[0], b: name })
 }

@@ -31,3 +31,19 @@ test "an unreadable alias fails the list" {
     each("433 = Eros", "433 =", "= 433", "1 == 2", "100,345", "1 = k07tf8a")
   ) fails UnreadableAliases { .. }
 }
+
+test "a catalog form links its number and designation, to each other and to the rest of its line" {
+  form = each("433 Eros (A898 PA)", "433 (A898 PA)", "(433) A898 PA")
+  expect principal(form, "A898 PA") == "(433)"
+  list = each("{form} = 1956 PC", "(1956 PC)={form}", "(433) Eros = 1956 PC\n1956 PC = (A898 PA)")
+  expect principal(list, each("A898 PA", "1956 PC")) == "(433)"
+}
+
+test "a shared name links nothing, and aliases may contradict each other" {
+  expect principal("(1566) Icarus\n(1656) Icarus", "1656") == "(1656)"
+  expect principal("433 Eros (1956 PC)\n(433) Erso\n434 (1956 PC)", "434") == "(433)"
+}
+
+test "a name by itself fails the list, even if the list gives it a number" {
+  expect parse(each("(433) Eros\nEros", "(433) Eros = Eros")) fails UnreadableAliases { .. }
+}

@@ -2,7 +2,8 @@
 import cli
 import io
 import time
-import ./alias_list
+import ./alias_list { UnreadableAlias }
+import ./diagnosis
 import ./entries { Entry }
 import ./forms { Form }
 import ./reports { Report }
@@ -51,9 +52,11 @@ fn run(command: Command) -> Report {
   }
 }
 
-fn refuse_aliases(unreadable: [Entry]) -> u8 {
-  for entry in unreadable {
-    io.print_error("asteroids: alias list, {reports.unreadable_message(entry)}")
+fn refuse_aliases(unreadable: [UnreadableAlias]) -> u8 {
+  for alias in unreadable {
+    reason = diagnosis.why_unreadable(alias.text)
+    message = reports.unreadable_message(alias.line_number, alias.text, reason)
+    io.print_error("asteroids: alias list, {message}")
   }
 
   2

@@ -17,7 +17,8 @@ part proofs/reports
 pub data Report { output: Text = "", messages: List<Text> = [], has_problems: Bool = false }
 
 fn Report.warn_unreadable(edit self, entry: Entry) {
-  @messages.push(unreadable_message(entry))
+  reason = diagnosis.why_unreadable(entry.text)
+  @messages.push(unreadable_message(entry.line_number, entry.text, reason))
   @has_problems = true
 }
 
@@ -26,11 +27,10 @@ spec fn warns_of_each_unreadable(report: Report, given: [Entry]) -> Bool {
   report.messages.size == unreadable and report.has_problems == (unreadable > 0)
 }
 
-pub fn unreadable_message(entry: Entry) -> Text {
-  place: Text = if entry.line_number is some(number) { "line {number}: " } else { "" }
-  reason = diagnosis.why_unreadable(entry.text)
-  suggestion = slips.did_you_mean(slips.repairs(entry.text))
-  printable("{place}can't read \"{entry.text}\": {reason}.{suggestion}")
+pub fn unreadable_message(line_number: Int?, text: Str, reason: Str) -> Text {
+  place: Text = if line_number is some(number) { "line {number}: " } else { "" }
+  suggestion = slips.did_you_mean(slips.repairs(text))
+  printable("{place}can't read \"{text}\": {reason}.{suggestion}")
 }
 
 // An unreadable entry prints as ?, so that the output still lines up with the entries.
