@@ -5,6 +5,7 @@ import ./aliases { Aliases, Link }
 import ./catalog { Parts }
 import ./designation { Designation, is_before }
 import ./entries { Line }
+import ./proper_names { ProperNames }
 
 pub data UnreadableAlias { line_number: Int, text: Text }
 pub data UnreadableAliases { unreadable: List<UnreadableAlias> }
@@ -39,7 +40,7 @@ pub fn parse(list: Str) -> Aliases {
     }
   }
 
-  var links = List<Link>(), unreadable = List<UnreadableAlias>()
+  var links = List<Link>(), given_names = ProperNames(), unreadable = List<UnreadableAlias>()
   for at, line in entries.lines(list) {
     invariant unreadable.is_empty() == not any done in 0..at { has_unreadable(all[done]) }
     invariant every link in links {
@@ -51,10 +52,11 @@ pub fn parse(list: Str) -> Aliases {
     parsed = parse_line(line)
     if parsed.has(none) { unreadable.append(unreadable_in(line)) }
     links.append(links_between(line, parsed))
+    give_names(parsed, edit given_names)
   }
 
   if not unreadable.is_empty() { fail UnreadableAliases { unreadable } }
-  Aliases(links)
+  Aliases(links, given_names)
 }
 
 spec fn meanings(line: Line) -> [Parts?] {
@@ -105,4 +107,13 @@ fn links_between(line: Line, parsed: [Parts?]) -> List<Link> {
 
   found = parsed.filter_map(parts => parts?.meant) + parsed.filter_map(parts => parts?.unnumbered)
   found.map(name => Link { a: found[0], b: name })
+}
+
+// A name goes to the number in its own catalog form, and not to the rest of the line.
+fn give_names(parsed: [Parts?], edit given_names: ProperNames) {
+  for parts in parsed {
+    if parts is some(Parts { meant: :numbered(number), name: some(name), .. }) {
+      given_names.give(name, number)
+    }
+  }
 }

@@ -47,3 +47,17 @@ test "a shared name links nothing, and aliases may contradict each other" {
 test "a name by itself fails the list, even if the list gives it a number" {
   expect parse(each("(433) Eros\nEros", "(433) Eros = Eros")) fails UnreadableAliases { .. }
 }
+
+test "a catalog form gives its name to its own number, and to no other" {
+  given = parse("434 = (433) Eros = 435\n1956 PC = 433 EROS (A898 PA) = (433) Amor").names
+  expect given.numbers_of(each("eros", "Amor"))
+    == proper_names.Extremes { lowest: 433, highest: 433 }
+  expect given.first_name_of(433) == "Eros"
+  expect given.first_name_of(each(434, 435)) is none
+}
+
+test "a name may go to several numbers" {
+  given = parse("(1600) Icarus\n(1656) icarus = (1566) ICARUS\n(1610) Icarus").names
+  expect given.numbers_of("Icarus") == proper_names.Extremes { lowest: 1566, highest: 1656 }
+  expect given.gives("Icarus", 1600) and not given.gives("Icarus", 1601)
+}

@@ -1,14 +1,15 @@
 // Works out which designations name the same asteroid, by following links in either direction.
 import graph
 import ./designation { Designation, is_before }
+import ./proper_names { ProperNames }
 
 pub data Link { a: Designation, b: Designation }
 
 // Each designation that a link mentions has a principal, which is the first in sequence of all
 // that it's linked to.
-pub type Aliases { principals: Map<Designation, Designation> }
+pub type Aliases { principals: Map<Designation, Designation>, pub readonly names: ProperNames }
 
-pub fn Aliases.new(links: [Link]) -> Aliases {
+pub fn Aliases.new(links: [Link], take given_names: ProperNames) -> Aliases {
   // Linked designations share a principal, and so a whole chain of them does.
   claim every link in links { result.principal(link.a) == result.principal(link.b) }
 
@@ -42,7 +43,7 @@ pub fn Aliases.new(links: [Link]) -> Aliases {
     principals[name] = names[roots[positions[name]]]
   }
 
-  Aliases { principals }
+  Aliases { principals, names: given_names }
 }
 
 pub spec fn no_link_leaves(links: [Link], group: Set<Designation>) -> Bool {

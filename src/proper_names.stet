@@ -1,5 +1,6 @@
-// What counts as a proper name, such as Eros.
+// What counts as a proper name, such as Eros, and which numbers have been given which names.
 import unicode
+import ./designation { Number }
 
 // Two capitals or P-L would be the end of a designation, as in (2024) YR.
 pub fn is_name(text: Str) -> Bool {
@@ -15,3 +16,33 @@ fn may_be_in_name(character: Char) -> Bool {
     or character is ' ' | '\'' | '’' | '`' | '-' | '.' | '!' | '|'
     or unicode.category(character) is :nonspacing_mark | :spacing_mark | :enclosing_mark
 }
+
+// Of the numbers that have one name. These are equal unless there are several.
+pub data Extremes { lowest: Number, highest: Number }
+
+// Names match ignoring ASCII case, so those in keys are in lower case. `first_names` are as typed.
+pub type ProperNames {
+  given: Set<(Text, Number)>,
+  extremes: Map<Text, Extremes>,
+  first_names: Map<Number, Text>,
+}
+
+pub fn ProperNames.new() -> ProperNames {
+  ProperNames { given: Set(), extremes: Map(), first_names: Map() }
+}
+
+pub fn ProperNames.give(edit self, name: Str, number: Number) {
+  key = name.lower_ascii()
+  edit found = @extremes.get_or_insert(key, Extremes { lowest: number, highest: number })
+  found = Extremes { lowest: min(found.lowest, number), highest: max(found.highest, number) }
+  @given.add((key, number))
+  if not @first_names.has(number) { @first_names[number] = name }
+}
+
+pub fn ProperNames.gives(self, name: Str, number: Number) -> Bool {
+  @given.has((name.lower_ascii(), number))
+}
+
+pub fn ProperNames.numbers_of(self, name: Str) -> Extremes? { @extremes.get(name.lower_ascii()) }
+
+pub fn ProperNames.first_name_of(self, number: Number) -> Text? { @first_names.get(number) }

@@ -20,3 +20,12 @@ test "of ASCII, a name has only letters, spaces and six signs" {
 
   expect others == " !'-.`|"
 }
+
+test "names match ignoring ASCII case, and otherwise exactly" {
+  var names = ProperNames()
+  names.give("Šteins", 2867)
+  names.give("d'Arrest", 9133)
+  expect names.gives("ŠTEINS", 2867) and names.gives("D'arrest", 9133)
+  expect not names.gives("Šteins", 9133)
+  expect names.numbers_of(each("šteins", "S\u{30c}teins", "Steins", "d’Arrest", "dArrest")) is none
+}
