@@ -1,9 +1,22 @@
-// Says why some text isn't a designation, going by the form that it resembles.
+// Says why some text can't be read.
 import ./designation { Number }
+import ./lookup { Fault }
 import ./readable
 
 const no_resemblance = "it isn't shaped like 2007 TA418, K07Tf8A, (433), 00433 or 2040 P-L"
 
+pub fn reason(text: Str, fault: Fault) -> Text {
+  match fault {
+    :misshapen => why_unreadable(text)
+    :unknown_name => "no alias gives that name"
+    :shared_name => "the aliases give that name to more than one number"
+    :name_is_anothers(number) => "the aliases give that name to ({number})"
+    :named_otherwise(number, name) => "the aliases call ({number}) {name}"
+    :linked_elsewhere(typed, number) => "the aliases link {readable.write(typed)} to ({number})"
+  }
+}
+
+// Says why some text isn't a designation, going by the form that it resembles.
 pub fn why_unreadable(text: Str) -> Text {
   if text.is_empty() { return "a designation is missing" }
   if not text.bytes.is_ascii() { return "it has a character that isn't plain ASCII" }
