@@ -1,7 +1,10 @@
 // Splits what the user typed, in a list or on the command line, into entries.
 import unicode
+import ./aliases { Aliases }
 import ./designation { Designation, HalfMonthLetter, OrderLetter, is_before }
+import ./diagnosis
 import ./forms
+import ./lookup { Meaning }
 import ./readable
 import ./slips
 
@@ -10,18 +13,27 @@ part proofs/entries
 // A line that holds more than a comment. `text` is the part before any #.
 pub data Line { number: Int, text: Str, whole: Str }
 
-// Something that's meant to be a designation. One from the command line has no line number.
+// Something that's meant to name an asteroid. One from the command line has no line number.
 pub type Entry {
   pub readonly line_number: Int?,
   pub readonly text: Text,
   pub readonly with_comment: Text,
-  pub readonly designation: Designation?,
+  pub readonly meaning: Meaning,
 }
-  // An entry only ever stands for what was typed, and never for a guess at what was meant.
-  claim @designation == forms.parse(@text)
+  // A plain designation only ever stands for itself, whatever the aliases say.
+  claim if forms.parse(@text) is some(plain) { @meaning == :asteroid(plain) }
 
-pub fn Entry.new(line_number: Int?, text: Str, with_comment: Str) -> Entry {
-  Entry { line_number, text, with_comment, designation: forms.parse(text) }
+pub fn Entry.new(line_number: Int?, text: Str, with_comment: Str, aliases: Aliases) -> Entry {
+  Entry { line_number, text, with_comment, meaning: lookup.meaning(text, aliases) }
+}
+
+pub fn Entry.designation(self) -> Designation? {
+  if @meaning is :asteroid(found) { found } else { none }
+}
+
+pub fn Entry.why_unreadable(self) -> Text {
+  :unreadable(fault) = @meaning else panic("a readable entry has no fault")
+  diagnosis.reason(@text, fault)
 }
 
 pub fn lines(list: Str) -> List<Line> {
@@ -121,7 +133,7 @@ spec fn line_end(rest: [u8]) -> Str {
   ends.first_where(end => rest.starts_with(end)) else ""
 }
 
-pub fn from_list(list: Str) -> List<Entry> {
+pub fn from_list(list: Str, aliases: Aliases) -> List<Entry> {
   claim result.size == lines(list).size
   claim every at, line in lines(list) {
     result[at].line_number == line.number
@@ -132,14 +144,14 @@ pub fn from_list(list: Str) -> List<Entry> {
   // A line that holds just a designation, up to any comment, is read as that designation.
   claim every at, typed in split_lines(list) {
     if forms.parse(typed[..typed.find_or_end('#')]) is some(meant) {
-      any entry in result { entry.line_number == at + 1 and entry.designation == meant }
+      any entry in result { entry.line_number == at + 1 and entry.designation() == meant }
     }
   }
 
-  lines(list).map(line => Entry(line.number, line.text, line.whole))
+  lines(list).map(line => Entry(line.number, line.text, line.whole, aliases))
 }
 
-pub fn from_arguments(arguments: [Text]) -> List<Entry> {
+pub fn from_arguments(arguments: [Text], aliases: Aliases) -> List<Entry> {
   // Nothing that was typed is dropped, changed or moved.
   claim spaced(result.map(entry => entry.text)) == spaced(trimmed(arguments))
 
@@ -188,7 +200,7 @@ pub fn from_arguments(arguments: [Text]) -> List<Entry> {
     at = end
   }
 
-  texts.map(text => Entry(none, text, text))
+  texts.map(text => Entry(none, text, text, aliases))
 }
 
 // Returns the text of the entry that begins with argument `at`, and where the next one begins.
@@ -318,13 +330,13 @@ pub fn in_sequence(given: [Entry]) -> List<Entry> {
   claim is_permutation(result, given)
   claim every later in 0..result.size {
     every earlier in 0..later {
-      may_precede(result[earlier].designation, result[later].designation)
+      may_precede(result[earlier].designation(), result[later].designation())
     }
   }
 
-  claim keeps_ties(result, given, (a, b) => not may_precede(b.designation, a.designation))
+  claim keeps_ties(result, given, (a, b) => not may_precede(b.designation(), a.designation()))
 
-  given.sorted_by(entry => match entry.designation {
+  given.sorted_by(entry => match entry.designation() {
     some(found) => (false, found.sequence_key())
     none => (true, (0, 0, 0, 0))
   })

@@ -1,31 +1,37 @@
+import ./alias_list
 import ./forms { Form }
+
+const no_aliases = alias_list.parse("")
 
 test "comments and blank lines are skipped, whatever ends the lines" {
   list = ["# tonight", "", " 433\t# Eros", "oops\u{a0}", "K07Tf8A"].join(each("\n", "\r\n", "\r"))
-  found = from_list(list)
+  found = from_list(list, no_aliases)
   expect found.map(entry => entry.text) == ["433", "oops", "K07Tf8A"]
   expect found.filter_map(entry => entry.line_number) == [3, 4, 5]
   expect found[0].with_comment == "433\t# Eros"
 }
 
 test "a designation that the shell split is joined again, even with a slip in it" {
-  found = from_arguments(["2007", "TA418", "2040", "P-L", "2007", "ti418", "1995 XA"])
+  found = from_arguments(["2007", "TA418", "2040", "P-L", "2007", "ti418", "1995 XA"], no_aliases)
   expect found.map(entry => entry.text) == ["2007 TA418", "2040 P-L", "2007 ti418", "1995 XA"]
 }
 
 test "a year isn't joined to the next designation, or to what begins with no letter" {
   next = each("PLS2040", "T1S3138", "K07Tf8A", "A898 PA", "A898", "_QC0000", "~0000", "é", "")
-  expect from_arguments(["2007", next]).size == 2
+  expect from_arguments(["2007", next], no_aliases).size == 2
 }
 
 test "only a year in digits is joined to a packed number, or to a mistyped packed form" {
   next = each("A0345", "k07tf8a")
-  expect from_arguments([each("1925", "2007", "2099"), next]).size == 1
-  expect from_arguments([each("1924", "2100", "02007", "(2007)", "+2007", "A898"), next]).size == 2
+  expect from_arguments([each("1925", "2007", "2099"), next], no_aliases).size == 1
+  expect from_arguments(
+    [each("1924", "2100", "02007", "(2007)", "+2007", "A898"), next],
+    no_aliases,
+  ).size == 2
 }
 
 test "an unreadable argument is joined only to one that could be a year" {
-  found = from_arguments(["433", "Eros", "1566", "Icarus", "Eros", "2007", "T", " 1 "])
+  found = from_arguments(["433", "Eros", "1566", "Icarus", "Eros", "2007", "T", " 1 "], no_aliases)
   expect found.map(entry => entry.text) == ["433", "Eros", "1566 Icarus", "Eros", "2007 T", "1"]
 }
 
@@ -40,7 +46,7 @@ test "designations read the same with or without quotes" (typed: List<(Designati
     }
   }
 
-  expect from_arguments(arguments).map(entry => entry.designation)
+  expect from_arguments(arguments, no_aliases).map(entry => entry.designation())
     == typed.map(each => some(each.0))
 }
 
@@ -86,8 +92,8 @@ test "a list that's built from values reads back as them" (typed: List<TypedLine
     list.add("{whole}{ending_text(line.ending)}")
   }
 
-  expect from_list(each("", "\u{feff}") + list.trim_suffix(each("", "\n")))
-      .map(entry => (entry.line_number, entry.text, entry.designation))
+  expect from_list(each("", "\u{feff}") + list.trim_suffix(each("", "\n")), no_aliases)
+      .map(entry => (entry.line_number, entry.text, entry.designation()))
     == expected
 }
 
@@ -102,18 +108,20 @@ test "of all characters, just seven end a line and its comment" {
 }
 
 test "a comma or a space doesn't separate two entries" {
-  found = from_list("1{each(",", " ")}2")
-  expect found.size == 1 and found[0].designation is none
+  found = from_list("1{each(",", " ")}2", no_aliases)
+  expect found.size == 1 and found[0].designation() is none
 }
 
 test "a year isn't taken for a number because the letters after it have a slip" {
   (first, second) = each(("1998", "5Q"), ("2007", "0A418"), ("2007", "T4A18"), ("3138", "T1-"))
-  expect from_arguments([first, second]).map(entry => entry.text) == ["{first} {second}"]
+  expect from_arguments([first, second], no_aliases).map(entry => entry.text)
+    == ["{first} {second}"]
 }
 
 test "what can't be a year isn't joined to the name after it" {
   first = each("(12)", "Juno")
-  expect from_arguments([first, "Victoria"]).map(entry => entry.text) == [first, "Victoria"]
+  expect from_arguments([first, "Victoria"], no_aliases).map(entry => entry.text)
+    == [first, "Victoria"]
 }
 
 // Returns all that one wrong case, look-alike, swap or doubling makes of `text`.
@@ -147,7 +155,7 @@ test "a designation with a slip after its year is one entry, even without quotes
     }
 
     expected: List<Text> = if is_something_else { [year, typed] } else { ["{year} {typed}"] }
-    expect from_arguments([year, typed]).map(entry => entry.text) == expected
+    expect from_arguments([year, typed], no_aliases).map(entry => entry.text) == expected
   }
 }
 
@@ -157,9 +165,9 @@ test "a space before a cycle count of up to three digits makes one unreadable en
 ) {
   year_and_letters = Form.readable.write(:provisional(meant))[..7]
   digits = "{count % each(10, 100, 1000)}"
-  found = from_arguments([year_and_letters[..4], year_and_letters[5..], digits, "5"])
+  found = from_arguments([year_and_letters[..4], year_and_letters[5..], digits, "5"], no_aliases)
   expect found.map(entry => entry.text) == ["{year_and_letters} {digits}", "5"]
-  expect found[0].designation is none
+  expect found[0].designation() is none
 }
 
 test "digits are joined only to an unquoted designation that could take them as its cycle count" {
@@ -177,5 +185,12 @@ test "digits are joined only to an unquoted designation that could take them as 
     (["2040", "P-L", "433"], 2),
     (["K19O00K", "433"], 2),
   )
-  expect from_arguments(arguments).size == count
+  expect from_arguments(arguments, no_aliases).size == count
+}
+
+test "what the aliases know doesn't change how arguments are joined" {
+  aliases = each(no_aliases, alias_list.parse("(433) Eros\n(85) Io"))
+  typed: List<Text> = ["2007", "Eros", "2007", "Io", "2007", "433 Eros", "(433)", "Eros"]
+  expect from_arguments(typed, aliases).map(entry => entry.text)
+    == ["2007 Eros", "2007 Io", "2007", "433 Eros", "(433)", "Eros"]
 }

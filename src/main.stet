@@ -3,51 +3,63 @@ import cli
 import io
 import time
 import ./alias_list { UnreadableAlias }
+import ./aliases { Aliases }
 import ./diagnosis
 import ./entries { Entry }
 import ./forms { Form }
 import ./reports { Report }
 
 // Works with asteroid designations, readable (2007 TA418) or packed (K07Tf8A).
+// It also reads catalog forms, such as '(433) Eros', and the names that --aliases gives.
 // A command that's given no designations or file reads a list from standard input.
 type Command =
-  | convert(designations: List<Text>, ConvertOptions)   // print each designation in its other form
-  | explain(designations: List<Text>)                   // say what each part of a designation means
-  | sort(list: cli.FileOrDash?)                         // print a list's lines in true sequence
-  | reconcile(list: cli.FileOrDash?, ReconcileOptions)  // merge, sort and check a target list
+  | convert(designations: List<Text>, ConvertOptions)  // print each designation in its other form
+  | explain(designations: List<Text>, Options)         // say what each part of a designation means
+  | sort(list: cli.FileOrDash?, Options)               // print a list's lines in true sequence
+  | reconcile(list: cli.FileOrDash?, Options)          // merge, sort and check a target list
 
-data ConvertOptions {
-  to: Form?,  // print them all in this form
+data Options {
+  aliases: cli.File?,  // a list with lines such as: (433) Eros = A898 PA = 1956 PC
 }
 
-data ReconcileOptions {
-  aliases: cli.File?,  // a list with lines such as: 433 = A898 PA = 1956 PC
+data ConvertOptions {
+  aliases: cli.File?,  // a list with lines such as: (433) Eros = A898 PA = 1956 PC
+  to: Form?,           // print them all in this form
 }
 
 Command is cli.Cli
-ConvertOptions is cli.Cli { to as "--to" }
-ReconcileOptions is cli.Cli { aliases as "-a --aliases FILE" }
+Options is cli.Cli { aliases as "-a --aliases FILE" }
+ConvertOptions is cli.Cli { aliases as "-a --aliases FILE", to as "--to" }
 
 // Bytes that aren't UTF-8 only spoil the entry that they're in.
 fn read_text(path: Path?) -> Text {
   io.reader_or_stdin(path).read_all().utf8_lossy().trim_prefix("\u{feff}")
 }
 
-fn read_list(path: Path?) -> List<Entry> { entries.from_list(read_text(path)) }
+fn read_aliases(file: cli.File?) -> Aliases {
+  list: Text = if file is some(given) { read_text(given.path()) } else { "" }
+  alias_list.parse(list)
+}
 
-fn arguments_or_stdin(arguments: [Text]) -> List<Entry> {
-  if arguments.is_empty() { read_list(none) } else { entries.from_arguments(arguments) }
+fn read_list(path: Path?, aliases: Aliases) -> List<Entry> {
+  entries.from_list(read_text(path), aliases)
+}
+
+fn arguments_or_stdin(arguments: [Text], aliases: Aliases) -> List<Entry> {
+  if arguments.is_empty() { return read_list(none, aliases) }
+  entries.from_arguments(arguments, aliases)
 }
 
 fn run(command: Command) -> Report {
   match command {
-    :convert(designations, options) => reports.convert(arguments_or_stdin(designations), options.to)
-    :explain(designations) => reports.explain(arguments_or_stdin(designations))
-    :sort(list) => reports.sort(read_list(list?.path()))
+    :convert(designations, options) =>
+      reports.convert(arguments_or_stdin(designations, read_aliases(options.aliases)), options.to)
+    :explain(designations, options) =>
+      reports.explain(arguments_or_stdin(designations, read_aliases(options.aliases)))
+    :sort(list, options) => reports.sort(read_list(list?.path(), read_aliases(options.aliases)))
     :reconcile(list, options) => {
-      alias_text: Text = if options.aliases is some(file) { read_text(file.path()) } else { "" }
-      aliases = alias_list.parse(alias_text)
-      reports.reconcile(read_list(list?.path()), aliases, time.date(Clock.now()))
+      aliases = read_aliases(options.aliases)
+      reports.reconcile(read_list(list?.path(), aliases), aliases, time.date(Clock.now()))
     }
   }
 }

@@ -236,6 +236,140 @@ test "reconcile prints no targets if the alias list is missing or damaged" with 
   })
 }
 
+const named_aliases = """
+  (433) Eros = A898 PA = 1956 PC
+   99942 Apophis (2004 MN4)
+  101955 Bennu (1999 RQ36)
+  85 Io (A865 SA)
+  3552 Don Quixote (1983 SA)
+  (2024 YR4)
+
+  """
+
+test "convert writes just what a catalog form stands for" with scenarios {
+  typed = [
+    "(433) Eros",
+    "99942 Apophis (2004 MN4)",
+    "163899 (2003 SD220)",
+    "(101955) 1999 RQ36",
+    "(2024 YR4)",
+    "(2040 P-L)",
+    "2060 Chiron",
+    "(85) Io",
+    "4457 van Gogh (1989 RU)",
+    "469219 Kamo`oalewa (2016 HO3)",
+    "(2867) Šteins",
+    "85 Io",
+    "2019 Ok",
+    "2007 TAl",
+    "(2024) YR",
+    "1956 PC (A898 PA)",
+    "00433 Eros",
+    "433  Eros",
+    "101955 1999 RQ36",
+    "(K24Y04R)",
+    "99942 Apophis (2004 MI4)",
+    "Eros",
+  ]
+  with_tool(() => {
+    done = run_command("convert", input: typed.join("\n"))
+    expect done.stdout
+      == "00433\n99942\nG3899\nA1955\nK24Y04R\nPLS2040\n02060\n00085\n04457\nk9219\n02867\n"
+        + "?\n".repeat(11)
+    expect done.exit_code == 1 and done.stderr.contains("Did you mean 2007 TA1?")
+    expect done.stderr.ends_with("line 22: can't read \"Eros\": no alias gives that name.\n")
+    expect run_command("convert --to readable '99942 Apophis (2004 MN4)' '(2024 YR4)'")
+      == CommandResult { stdout: "(99942)\n2024 YR4\n" }
+  })
+}
+
+test "convert uses the aliases only to look up names and find faults" with scenarios {
+  typed = "bennu Io 'Don Quixote' '2004 MN4' '(2004 MN4)' K04M04N '(433) EROS' '433 (1956 PC)'"
+  with_tool(() => {
+    write_file("known", named_aliases)
+    expect run_command("convert -a known {typed} 1566 Icarus 4179 Eros") == CommandResult {
+      exit_code: 1,
+      stdout: "A1955\n00085\n03552\nK04M04N\nK04M04N\n2004 MN4\n00433\n00433\n01566\n?\n",
+      stderr: "asteroids: can't read \"4179 Eros\": the aliases give that name to (433).\n",
+    }
+
+    expect run_command("convert -a known", input: "Eros\n4179 Eros").stdout == "00433\n?\n"
+  })
+}
+
+test "explain writes just what a name or a catalog form stands for" with scenarios {
+  with_tool(() => {
+    write_file("known", named_aliases)
+    expect run_command("explain -a known Eros '(101955) 1999 RQ36'") == CommandResult {
+      stdout: """
+        (433) is a permanent number, packed as 00433
+          00433  the number, in five digits
+
+        (101955) is a permanent number, packed as A1955
+          A     10 ten-thousands (A-Z are 10-35, a-z are 36-61)
+          1955  the last four digits
+
+        """,
+    }
+  })
+}
+
+test "sort goes by what a name or a catalog form stands for, and shows it as typed" with scenarios {
+  input = "(2007 TA10)\nBennu # 60 s\n2004 MN4\n99942 Apophis\neros\n2007 TZ1\n"
+    + "(433) Eros # V\n00433\n"
+  stdout = "eros\n(433) Eros # V\n00433\n99942 Apophis\nBennu # 60 s\n2004 MN4\n2007 TZ1\n"
+    + "(2007 TA10)\n"
+  with_tool(() => {
+    write_file("known", named_aliases)
+    expect run_command("sort --aliases known", input) == CommandResult { stdout }
+  })
+}
+
+test "reconcile merges names and catalog forms, and gives each fault its reason" with scenarios {
+  night = "Eros\n1956 PC\n99942 Apophis (2004 MN4)\nK04M04N\n(1566) Icarus\nToutatis\nIcarus\n"
+    + "(85) Eros\n(433) Erso\n99924 (2004 MN4)\n"
+  with_tool(() => {
+    write_file("night", night)
+    write_file("known", named_aliases + "(1566) Icarus\n(1656) Icarus\n")
+    expect run_command("reconcile night -a known") == CommandResult {
+      exit_code: 1,
+      stdout: """
+        TARGET   PACKED  LISTED AS
+        (433)    00433   Eros (line 1), 1956 PC (line 2)
+        (1566)   01566   (1566) Icarus (line 5)
+        (99942)  99942   99942 Apophis (2004 MN4) (line 3), K04M04N (line 4)
+        ?        ?       Toutatis (line 6)
+          ! Unreadable: no alias gives that name.
+        ?        ?       Icarus (line 7)
+          ! Unreadable: the aliases give that name to more than one number.
+        ?        ?       (85) Eros (line 8)
+          ! Unreadable: the aliases give that name to (433).
+        ?        ?       (433) Erso (line 9)
+          ! Unreadable: the aliases call (433) Eros.
+        ?        ?       99924 (2004 MN4) (line 10)
+          ! Unreadable: the aliases link 2004 MN4 to (99942).
+
+        """,
+      stderr: "asteroids: 3 targets, 2 duplicates merged, 0 doubtful, 5 unreadable\n",
+    }
+  })
+}
+
+test "every command refuses a missing alias list, or one with a name by itself" with scenarios {
+  command = each("convert 433", "convert", "explain", "sort", "reconcile")
+  with_tool(() => {
+    expect run_command("{command} -a known", input: "433")
+      == CommandResult { exit_code: 2, stderr: "asteroids: \"known\": no such file or folder\n" }
+
+    write_file("known", "(433) Eros\n99942 = Apophis\n")
+    expect run_command("{command} -a known", input: "433") == CommandResult {
+      exit_code: 2,
+      stderr: "asteroids: alias list, line 2: can't read \"Apophis\": it isn't shaped like "
+        + "2007 TA418, K07Tf8A, (433), 00433 or 2040 P-L.\n",
+    }
+  })
+}
+
 test "a missing list is reported" with scenarios {
   with_tool(() => {
     expect run_command("sort x")

@@ -2,7 +2,6 @@
 import time
 import ./aliases { Aliases }
 import ./designation { Designation }
-import ./diagnosis
 import ./entries { Entry }
 import ./readable
 import ./slips { Guess, Slip }
@@ -18,7 +17,7 @@ pub type Evidence {
 
 pub fn Evidence.new(given: [Entry], aliases: Aliases, today: time.Date) -> Evidence {
   Evidence {
-    listed: Set.of(given.filter_map(entry => entry.designation)),
+    listed: Set.of(given.filter_map(entry => entry.designation())),
     aliases,
     other_numbers: aliases.other_numbers(),
     today,
@@ -40,7 +39,7 @@ pub fn Evidence.unreadable_mark(self, entry: Entry) -> Text {
   }
 
   suggestion = slips.did_you_mean(if supported.is_empty() { guesses } else { supported })
-  "Unreadable: {diagnosis.why_unreadable(entry.text)}.{suggestion}"
+  "Unreadable: {entry.why_unreadable()}.{suggestion}"
 }
 
 pub fn Evidence.target_marks(self, target: Target) -> List<Text> {
@@ -55,7 +54,7 @@ pub fn Evidence.target_marks(self, target: Target) -> List<Text> {
     if spellings.has(entry.text) { continue }
     spellings.add(entry.text)
 
-    typed = entry.designation else panic("a target has only readable entries")
+    typed = entry.designation() else panic("a target has only readable entries")
     if typed is :provisional(p) and p.dates().0 > @today {
       found.push("{entry.text} is from a half-month that doesn't begin until {p.dates().0}.")
     }

@@ -11,7 +11,8 @@ const look_alike_pairs: [Str; 9] = ["0O", "0o", "1I", "1l", "Il", "IJ", "2Z", "5
 
 fn marks_by_row(list: [Text], known: [Text], today: time.Date = far_future) -> List<List<Text>> {
   aliases = alias_list.parse(known.join("\n"))
-  reconciliation.rows(entries.from_list(list.join("\n")), aliases, today).map(row => row.marks)
+  reconciliation.rows(entries.from_list(list.join("\n"), aliases), aliases, today)
+    .map(row => row.marks)
 }
 
 fn spellings(meant: Designation) -> List<Text> {

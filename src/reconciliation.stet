@@ -27,7 +27,7 @@ pub fn rows(given: [Entry], aliases: Aliases, today: time.Date) -> List<Row> {
   // alone, is marked, and is given no name.
   claim every row in result {
     every entry in row.entries {
-      if entry.designation is some(typed) {
+      if entry.designation() is some(typed) {
         readable.parse(row.readable) == aliases.principal(typed)
           and packed.parse(row.packed) == aliases.principal(typed)
       } else {
@@ -48,7 +48,7 @@ pub fn rows(given: [Entry], aliases: Aliases, today: time.Date) -> List<Row> {
   evidence = Evidence(given, aliases, today)
   merged = targets.merge(given, aliases)
   named = merged.map(target => target_row(target, evidence))
-  unreadable = given.filter(entry => entry.designation is none)
+  unreadable = given.filter(entry => entry.designation() is none)
   unnamed = unreadable.map(entry => unreadable_row(entry, evidence))
 
   proof no_entry_is_lost_or_repeated(given, aliases, merged, named, unnamed)

@@ -3,7 +3,8 @@ import ./alias_list
 const today = time.Date { year: 2027, month: 1, day: 16 }
 
 fn rows_for(list: Str, alias_text: Str = "") -> List<Row> {
-  rows(entries.from_list(list), alias_list.parse(alias_text), today)
+  aliases = alias_list.parse(alias_text)
+  rows(entries.from_list(list, aliases), aliases, today)
 }
 
 fn marks_for(list: Str, alias_text: Str = "") -> List<Text> {

@@ -2,7 +2,6 @@
 import printf
 import time
 import ./aliases { Aliases }
-import ./diagnosis
 import ./entries { Entry }
 import ./explanation
 import ./forms { Form }
@@ -17,13 +16,12 @@ part proofs/reports
 pub data Report { output: Text = "", messages: List<Text> = [], has_problems: Bool = false }
 
 fn Report.warn_unreadable(edit self, entry: Entry) {
-  reason = diagnosis.why_unreadable(entry.text)
-  @messages.push(unreadable_message(entry.line_number, entry.text, reason))
+  @messages.push(unreadable_message(entry.line_number, entry.text, entry.why_unreadable()))
   @has_problems = true
 }
 
 spec fn warns_of_each_unreadable(report: Report, given: [Entry]) -> Bool {
-  unreadable = given.count(entry => entry.designation is none)
+  unreadable = given.count(entry => entry.designation() is none)
   report.messages.size == unreadable and report.has_problems == (unreadable > 0)
 }
 
@@ -37,7 +35,7 @@ pub fn unreadable_message(line_number: Int?, text: Str, reason: Str) -> Text {
 pub fn convert(given: [Entry], to: Form?) -> Report {
   // There's one line for each entry, and it reads back as the asteroid that was typed.
   claim result.output.lines().size == given.size
-  claim every at, line in result.output.lines() { forms.parse(line) == given[at].designation }
+  claim every at, line in result.output.lines() { forms.parse(line) == given[at].designation() }
 
   // It's in the form that was asked for, or else in the one that wasn't typed.
   claim every at, line in result.output.lines() { is_converted(line, given[at], to) }
@@ -51,7 +49,7 @@ pub fn convert(given: [Entry], to: Form?) -> Report {
     invariant every done, line in printed {
       is_converted(line, given[done], to)
         and is_plain(line)
-        and forms.parse(line) == given[done].designation
+        and forms.parse(line) == given[done].designation()
     }
 
     invariant warns_of_each_unreadable(report, given[..at])
@@ -59,7 +57,7 @@ pub fn convert(given: [Entry], to: Form?) -> Report {
     line = converted(entry, to)
     report.output.add("{line}\n")
     spec printed = printed + [line]
-    if entry.designation is none { report.warn_unreadable(entry) }
+    if entry.designation() is none { report.warn_unreadable(entry) }
   }
 
   proof lines_read_back(printed)
@@ -67,7 +65,7 @@ pub fn convert(given: [Entry], to: Form?) -> Report {
 }
 
 spec fn is_converted(line: Str, entry: Entry, to: Form?) -> Bool {
-  typed = entry.designation else return line == "?"
+  typed = entry.designation() else return line == "?"
   wants_packed = if to is some(form) { form == :packed } else { packed.parse(entry.text) is none }
   if wants_packed {
     packed.parse(line) == typed
@@ -77,10 +75,10 @@ spec fn is_converted(line: Str, entry: Entry, to: Form?) -> Bool {
 }
 
 fn converted(entry: Entry, to: Form?) -> Text {
-  claim forms.parse(result) == entry.designation and is_converted(result, entry, to)
+  claim forms.parse(result) == entry.designation() and is_converted(result, entry, to)
   claim is_plain(result)
 
-  found = entry.designation else return "?"
+  found = entry.designation() else return "?"
   other_form: Form = if packed.parse(entry.text) is none { :packed } else { :readable }
   form = to else other_form
   proof forms.either_form_reads_back(form, found)
@@ -96,7 +94,7 @@ pub fn explain(given: [Entry]) -> Report {
   for at, entry in given {
     invariant warns_of_each_unreadable(report, given[..at])
 
-    if entry.designation is some(found) {
+    if entry.designation() is some(found) {
       if not report.output.is_empty() { report.output.add("\n") }
       report.output.add(explanation.explain(found))
     } else {
@@ -127,7 +125,7 @@ pub fn sort(given: [Entry]) -> Report {
     line = printable(entry.with_comment)
     report.output.add("{line}\n")
     spec printed = printed + [line]
-    if entry.designation is none { report.warn_unreadable(entry) }
+    if entry.designation() is none { report.warn_unreadable(entry) }
   }
 
   proof lines_read_back(printed)
@@ -138,10 +136,10 @@ pub fn reconcile(given: [Entry], aliases: Aliases, today: time.Date) -> Report {
   // A mark is never passed off as a clean list, and nor is an unreadable entry.
   claim result.has_problems
     == any row in reconciliation.rows(given, aliases, today) { row.marks.size > 0 }
-  claim if any entry in given { entry.designation is none } { result.has_problems }
+  claim if any entry in given { entry.designation() is none } { result.has_problems }
 
   rows = reconciliation.rows(given, aliases, today)
-  unreadable = given.count(entry => entry.designation is none)
+  unreadable = given.count(entry => entry.designation() is none)
   marked = rows.count(row => not row.marks.is_empty())
   counts = [
     (rows.size - unreadable).with_noun("target", "targets"),

@@ -1,4 +1,7 @@
+import ./alias_list
 import ./designation { Designation }
+
+const no_aliases = alias_list.parse("")
 
 test "sort shows a line as typed, apart from its control characters" (
   meant: Designation,
@@ -13,7 +16,7 @@ test "sort shows a line as typed, apart from its control characters" (
     if byte == '\t' or ' ' <= byte <= '~' { shown.push(byte) } else { shown.add("\u{fffd}") }
   }
 
-  expect sort(entries.from_list(" {typed}. ")).output == "{shown}.\n"
+  expect sort(entries.from_list(" {typed}. ", no_aliases)).output == "{shown}.\n"
 }
 
 test "sort leaves a target readable, whatever space is before its comment" {
@@ -23,13 +26,13 @@ test "sort leaves a target readable, whatever space is before its comment" {
 
     typed = "433{space}# Eros"
     ends_the_line = space is '\n'..='\r' | '\u{85}' | '\u{2028}' | '\u{2029}'
-    expect sort(entries.from_list(typed)).output
+    expect sort(entries.from_list(typed, no_aliases)).output
       == if ends_the_line { "433\n" } else { "{typed}\n" }
   }
 }
 
 test "sort doesn't make an entry readable by moving its byte order mark to the top" {
-  expect sort(entries.from_list("# tonight\n\u{feff}433")).output == "\u{fffd}433\n"
+  expect sort(entries.from_list("# tonight\n\u{feff}433", no_aliases)).output == "\u{fffd}433\n"
 }
 
 type Piece = designation(Designation, Form) | odd(u8) | split(Designation, u8) | other(Char)
@@ -58,7 +61,7 @@ test "a sorted list reads back as the same entries, with none spoiled or correct
     list.add(if has_comment { "# 433\n" } else { "\n" })
   }
 
-  given = entries.from_list(list)
-  expect entries.from_list(sort(given).output).map(entry => entry.designation)
-    == entries.in_sequence(given).map(entry => entry.designation)
+  given = entries.from_list(list, no_aliases)
+  expect entries.from_list(sort(given).output, no_aliases).map(entry => entry.designation())
+    == entries.in_sequence(given).map(entry => entry.designation())
 }

@@ -9,7 +9,7 @@ pub data Target { name: Designation, entries: List<Entry> }
 pub fn merge(given: [Entry], aliases: Aliases) -> List<Target> {
   // No readable entry is lost.
   claim every entry in given {
-    if entry.designation is some(typed) {
+    if entry.designation() is some(typed) {
       any target in result {
         target.name == aliases.principal(typed) and target.entries.has(entry)
       }
@@ -19,7 +19,7 @@ pub fn merge(given: [Entry], aliases: Aliases) -> List<Target> {
   // No entry is filed under another asteroid.
   claim every target in result {
     every entry in target.entries {
-      entry.designation is some(typed) and aliases.principal(typed) == target.name
+      entry.designation() is some(typed) and aliases.principal(typed) == target.name
     }
   }
 
@@ -39,7 +39,7 @@ pub fn merge(given: [Entry], aliases: Aliases) -> List<Target> {
 }
 
 pub spec fn entries_for(name: Designation, given: [Entry], aliases: Aliases) -> [Entry] {
-  given.filter(entry => entry.designation is some(typed) and aliases.principal(typed) == name)
+  given.filter(entry => entry.designation() is some(typed) and aliases.principal(typed) == name)
 }
 
 fn by_principal(given: [Entry], aliases: Aliases) -> Map<Designation, List<Entry>> {
@@ -57,7 +57,7 @@ fn by_principal(given: [Entry], aliases: Aliases) -> Map<Designation, List<Entry
       (groups.get(name) else []) == entries_for(name, given[..at], aliases)
     }
 
-    typed = entry.designation else continue
+    typed = entry.designation() else continue
     groups.get_or_insert(aliases.principal(typed), []).push(entry)
   }
 
@@ -65,14 +65,14 @@ fn by_principal(given: [Entry], aliases: Aliases) -> Map<Designation, List<Entry
 }
 
 spec fn is_filed(entry: Entry, groups: Map<Designation, List<Entry>>, aliases: Aliases) -> Bool {
-  typed = entry.designation else return true
+  typed = entry.designation() else return true
   groups.get(aliases.principal(typed)) is some(group) and group.has(entry)
 }
 
 spec fn none_is_misfiled(groups: Map<Designation, List<Entry>>, aliases: Aliases) -> Bool {
   every name, group in groups {
     every entry in group {
-      entry.designation is some(typed) and aliases.principal(typed) == name
+      entry.designation() is some(typed) and aliases.principal(typed) == name
     }
   }
 }

@@ -34,6 +34,7 @@ fn lowest_linked_rows(links: [(Typed, Typed)]) -> List<Int> {
 }
 
 test "merging matches a simple model" (list: List<Typed>, links: List<(Typed, Typed)>) {
+  aliases = alias_list.parse(links.map(((a, b)) => "{a.spelling()} = {b.spelling()}").join("\n"))
   lowest = lowest_linked_rows(links)
   var expected = List<(Designation?, List<Int>)>()
   for row, (name, _) in spellings {
@@ -43,14 +44,12 @@ test "merging matches a simple model" (list: List<Typed>, links: List<(Typed, Ty
     }
 
     if not lines.is_empty() {
-      expected.push((entries.from_list(name)[0].designation, lines))
+      expected.push((entries.from_list(name, aliases)[0].designation(), lines))
     }
   }
 
-  merged = merge(
-    entries.from_list(list.map(typed => typed.spelling()).join("\n")),
-    alias_list.parse(links.map(((a, b)) => "{a.spelling()} = {b.spelling()}").join("\n")),
-  )
+  merged =
+    merge(entries.from_list(list.map(typed => typed.spelling()).join("\n"), aliases), aliases)
   expect expected
     == merged.map(target => (some(target.name), target.entries.filter_map(e => e.line_number)))
 }

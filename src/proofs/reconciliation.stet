@@ -8,10 +8,10 @@ proof fn no_entry_is_lost_or_repeated(
   named: [Row],
   unnamed: [Row],
 ) {
-  spec unreadable = given.filter(entry => entry.designation is none)
+  spec unreadable = given.filter(entry => entry.designation() is none)
 
   require every entry in given {
-    entry.designation is none or has_target(entry, merged, aliases)
+    entry.designation() is none or has_target(entry, merged, aliases)
   }
 
   require are_distinct_targets(merged, given, aliases)
@@ -32,7 +32,7 @@ proof fn no_entry_is_lost_or_repeated(
 }
 
 spec fn has_target(entry: Entry, merged: [Target], aliases: Aliases) -> Bool {
-  entry.designation is some(typed)
+  entry.designation() is some(typed)
     and any target in merged { target.name == aliases.principal(typed) }
 }
 
