@@ -355,6 +355,29 @@ test "reconcile merges names and catalog forms, and gives each fault its reason"
   })
 }
 
+test "a catalog form on the target list links nothing, and teaches no name" with scenarios {
+  input = "99942 Apophis (2004 MN4)\nK04M04N\n(99942) 2004 MN4\nApophis\n(101955) 1999 RQ36\n"
+    + "(2092 YR4)\n"
+  with_tool(() => {
+    expect run_command("reconcile", input) == CommandResult {
+      exit_code: 1,
+      stdout: """
+        TARGET    PACKED   LISTED AS
+        (99942)   99942    99942 Apophis (2004 MN4) (line 1), (99942) 2004 MN4 (line 3)
+          ! 2004 MN4 is in another row, and no alias links it to (99942).
+        (101955)  A1955    (101955) 1999 RQ36 (line 5)
+        2004 MN4  K04M04N  K04M04N (line 2)
+        2092 YR4  K92Y04R  (2092 YR4) (line 6)
+          ! 2092 YR4 is from a half-month that doesn't begin until 2092-12-16.
+        ?         ?        Apophis (line 4)
+          ! Unreadable: no alias gives that name.
+
+        """,
+      stderr: "asteroids: 4 targets, 1 duplicate merged, 2 doubtful, 1 unreadable\n",
+    }
+  })
+}
+
 test "every command refuses a missing alias list, or one with a name by itself" with scenarios {
   command = each("convert 433", "convert", "explain", "sort", "reconcile")
   with_tool(() => {

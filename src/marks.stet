@@ -1,23 +1,31 @@
 // Words the marks on a target list's likely typing errors.
 import time
 import ./aliases { Aliases }
+import ./catalog
 import ./designation { Designation }
 import ./entries { Entry }
 import ./readable
 import ./slips { Guess, Slip }
 import ./targets { Target }
 
-// What an entry is judged against.
+// What an entry is judged against. `targets` are in sequence.
 pub type Evidence {
   listed: Set<Designation>,
+  targets: [Target],
   aliases: read Aliases,
   other_numbers: Map<Designation, List<Designation>>,
   today: time.Date,
 }
 
-pub fn Evidence.new(given: [Entry], aliases: Aliases, today: time.Date) -> Evidence {
+pub fn Evidence.new(
+  given: [Entry],
+  targets: [Target],
+  aliases: Aliases,
+  today: time.Date,
+) -> Evidence {
   Evidence {
     listed: Set.of(given.filter_map(entry => entry.designation())),
+    targets,
     aliases,
     other_numbers: aliases.other_numbers(),
     today,
@@ -49,20 +57,33 @@ pub fn Evidence.target_marks(self, target: Target) -> List<Text> {
     found.push("The aliases give this target more than one permanent number: also {names}.")
   }
 
+  // This leaves out a name by itself, which has no near misses.
+  typed = target.entries.filter_map(entry => catalog.parse(entry.text))
   var spellings = Set<Text>()
-  for entry in target.entries {
-    if spellings.has(entry.text) { continue }
-    spellings.add(entry.text)
+  for parts in typed {
+    if spellings.has(parts.spelling) { continue }
+    spellings.add(parts.spelling)
 
-    typed = entry.designation() else panic("a target has only readable entries")
-    if typed is :provisional(p) and p.dates().0 > @today {
-      found.push("{entry.text} is from a half-month that doesn't begin until {p.dates().0}.")
+    if parts.meant is :provisional(p) and p.dates().0 > @today {
+      found.push("{parts.spelling} is from a half-month that doesn't begin until {p.dates().0}.")
     }
 
-    found.append(@near_miss_marks(entry.text, typed))
+    found.append(@near_miss_marks(parts.spelling, parts.meant))
+  }
+
+  for unnumbered in Set.of(typed.filter_map(parts => parts.unnumbered)) {
+    principal = @aliases.principal(unnumbered)
+    if principal == target.name or not @is_target(principal) { continue }
+    (other, own) = (readable.write(unnumbered), readable.write(target.name))
+    found.push("{other} is in another row, and no alias links it to {own}.")
   }
 
   found
+}
+
+fn Evidence.is_target(self, name: Designation) -> Bool {
+  at = @targets.partition_point(target => target.name.sequence_key() < name.sequence_key())
+  @targets.get(at)?.name == name
 }
 
 // A slip can turn one valid designation into another. One that the aliases mention is trusted.

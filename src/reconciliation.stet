@@ -45,8 +45,8 @@ pub fn rows(given: [Entry], aliases: Aliases, today: time.Date) -> List<Row> {
     }
   }
 
-  evidence = Evidence(given, aliases, today)
   merged = targets.merge(given, aliases)
+  evidence = Evidence(given, merged, aliases, today)
   named = merged.map(target => target_row(target, evidence))
   unreadable = given.filter(entry => entry.designation() is none)
   unnamed = unreadable.map(entry => unreadable_row(entry, evidence))

@@ -93,3 +93,50 @@ test "a packed form is caught when several of its letters have lost their case" 
   expect marks_for("~0ABC", "~0Abc")
     == ["~0ABC differs from ~0Abc, in the aliases, only by the case of several letters."]
 }
+
+test "a catalog form is marked as if the part that it stands for were typed alone" {
+  (form, alone) = each(
+    ("(2092 YR4)", "2092 YR4"),
+    ("(2007 AT418)", "2007 AT418"),
+    ("20433 Abc (2092 YR4)", "20433"),
+  )
+  known = "2007 TA418\nZ0433"
+  expect marks_for(alone, known).size == 1
+  expect marks_for(each(form, "{form}\n{alone}"), known) == marks_for(alone, known)
+}
+
+test "the other parts of a catalog form aren't judged, and aren't on the list" {
+  expect marks_for("(20433) Abc\n1 (2092 YR4)\n2 (2007 AT418)", "2007 TA418\nZ0433").is_empty()
+  expect marks_for("1 (2007 AT418)\n2007 TA418").is_empty()
+}
+
+test "a name by itself has no near misses, but its number is on the list" {
+  expect rows_for("Eros\nO0433\nErso", "(433) Eros\n(434) Erso").map(row => row.marks)
+    == [[], [], ["O0433 differs from 00433, on this list, only by a look-alike character."]]
+}
+
+test "each designation that's in another row is marked once, in order, after the other marks" {
+  list = "8 (2004 MN4)\n7 Iris (1956 PC)\n(7) 2004 MN4\n2092 YR4\nK04M04N\n1956 PC"
+  expect rows_for(list, "7 = 8 = 2092 YR4").map(row => row.marks) == [
+    [
+      "The aliases give this target more than one permanent number: also (8).",
+      "2092 YR4 is from a half-month that doesn't begin until 2092-12-16.",
+      "2004 MN4 is in another row, and no alias links it to (7).",
+      "1956 PC is in another row, and no alias links it to (7).",
+    ],
+    [],
+    [],
+  ]
+}
+
+test "a designation is in another row just if it equals or is linked to that row's target" {
+  others = each("", "1\n2040 P-L\n", "A801 AA\n1999 RQ36\n2004 MN4\n")
+  list = "{others}433 (1956 PC)\n"
+  known = "A898 PA = 1931 PH = 1956 PC"
+  expect marks_for(list + each("1956 PC", "(1956 PC)", "I98P00A", "1931 PH"), known)
+    == ["1956 PC is in another row, and no alias links it to (433)."]
+
+  expect marks_for(list + each("", "434 (1956 PC)"), each("", known)).is_empty()
+  expect marks_for(list + "A898 PA").is_empty()
+  expect marks_for(list + "1956 PC", "{known} = 433").is_empty()
+}
