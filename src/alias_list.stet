@@ -3,7 +3,7 @@
 import unicode
 import ./aliases { Aliases, Link }
 import ./catalog { Parts }
-import ./designation { Designation, is_before }
+import ./designation { Designation, Number, is_before }
 import ./entries { Line }
 import ./proper_names { ProperNames }
 
@@ -40,6 +40,13 @@ pub fn parse(list: Str) -> Aliases {
     }
   }
 
+  // A number has just the names that its own catalog forms give it.
+  claim if succeeds {
+    every name: Text, number: Number {
+      result.names.gives(name, number) == any line in all { gives(meanings(line), name, number) }
+    }
+  }
+
   var links = List<Link>(), given_names = ProperNames(), unreadable = List<UnreadableAlias>()
   for at, line in entries.lines(list) {
     invariant unreadable.is_empty() == not any done in 0..at { has_unreadable(all[done]) }
@@ -48,6 +55,10 @@ pub fn parse(list: Str) -> Aliases {
     }
 
     invariant every done in 0..at { is_linked(all[done], links) }
+    invariant every name: Text, number: Number {
+      given_names.gives(name, number)
+        == any done in 0..at { gives(meanings(all[done]), name, number) }
+    }
 
     parsed = parse_line(line)
     if parsed.has(none) { unreadable.append(unreadable_in(line)) }
@@ -66,6 +77,14 @@ spec fn meanings(line: Line) -> [Parts?] {
 spec fn names(line: Line, designation: Designation) -> Bool {
   any parts in meanings(line) {
     parts?.meant == designation or parts?.unnumbered == designation
+  }
+}
+
+spec fn gives(parsed: [Parts?], name: Str, number: Number) -> Bool {
+  any parts in parsed {
+    parts is some(form)
+      and form.meant == :numbered(number)
+      and (form.name is some(typed) and typed.lower_ascii() == name.lower_ascii())
   }
 }
 
@@ -111,6 +130,11 @@ fn links_between(line: Line, parsed: [Parts?]) -> List<Link> {
 
 // A name goes to the number in its own catalog form, and not to the rest of the line.
 fn give_names(parsed: [Parts?], edit given_names: ProperNames) {
+  claim every name: Text, number: Number {
+    given_names.gives(name, number)
+      == ((old given_names).gives(name, number) or gives(parsed, name, number))
+  }
+
   for parts in parsed {
     if parts is some(Parts { meant: :numbered(number), name: some(name), .. }) {
       given_names.give(name, number)

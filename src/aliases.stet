@@ -8,6 +8,9 @@ pub data Link { a: Designation, b: Designation }
 // Each designation that a link mentions has a principal, which is the first in sequence of all
 // that it's linked to.
 pub type Aliases { principals: Map<Designation, Designation>, pub readonly names: ProperNames }
+  claim every name, principal in @principals {
+    not is_before(name, principal) and @principals.get(principal) == principal
+  }
 
 pub fn Aliases.new(links: [Link], take given_names: ProperNames) -> Aliases {
   // Linked designations share a principal, and so a whole chain of them does.
@@ -27,6 +30,8 @@ pub fn Aliases.new(links: [Link], take given_names: ProperNames) -> Aliases {
   claim every each: Designation {
     result.mentions(each) == any link in links { link.a == each or link.b == each }
   }
+
+  claim identical(result.names, given_names)
 
   // With the names numbered in sequence, the smallest number in a set is its principal's.
   names = names_in_sequence(links)
@@ -105,6 +110,7 @@ fn smallest_linked(
   proved require every link in links { positions.has(link.a) and positions.has(link.b) }
   proved require every name, at in positions { at < names.size and names[at] == name }
   claim result.size == names.size and every at, root in result { root <= at }
+  claim every root in result { result[root] == root }
   claim every link in links { result[positions[link.a]] == result[positions[link.b]] }
   claim every group: Set<Designation> {
     if no_link_leaves(links, group) {

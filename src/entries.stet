@@ -139,6 +139,7 @@ pub fn from_list(list: Str, aliases: Aliases) -> List<Entry> {
     result[at].line_number == line.number
       and result[at].text == line.text
       and result[at].with_comment == line.whole
+      and result[at].meaning == lookup.meaning(line.text, aliases)
   }
 
   // A line that holds just a designation, up to any comment, is read as that designation.
@@ -152,6 +153,8 @@ pub fn from_list(list: Str, aliases: Aliases) -> List<Entry> {
 }
 
 pub fn from_arguments(arguments: [Text], aliases: Aliases) -> List<Entry> {
+  claim every entry in result { entry.meaning == lookup.meaning(entry.text, aliases) }
+
   // Nothing that was typed is dropped, changed or moved.
   claim spaced(result.map(entry => entry.text)) == spaced(trimmed(arguments))
 

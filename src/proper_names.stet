@@ -26,12 +26,32 @@ pub type ProperNames {
   extremes: Map<Text, Extremes>,
   first_names: Map<Number, Text>,
 }
+  // The two maps say no more and no less than `given` does.
+  claim every pair in @given {
+    @extremes.get(pair.0) is some(found)
+      and found.lowest <= pair.1 <= found.highest
+      and @first_names.has(pair.1)
+  }
+
+  claim every key, found in @extremes {
+    @given.has((key, found.lowest)) and @given.has((key, found.highest))
+  }
+
+  claim every number, name in @first_names { @given.has((name.lower_ascii(), number)) }
 
 pub fn ProperNames.new() -> ProperNames {
+  claim every name: Text, number: Number { not result.gives(name, number) }
+
   ProperNames { given: Set(), extremes: Map(), first_names: Map() }
 }
 
 pub fn ProperNames.give(edit self, name: Str, number: Number) {
+  claim every other: Text, its_number: Number {
+    @gives(other, its_number)
+      == ((old self).gives(other, its_number)
+        or (its_number == number and other.lower_ascii() == name.lower_ascii()))
+  }
+
   key = name.lower_ascii()
   edit found = @extremes.get_or_insert(key, Extremes { lowest: number, highest: number })
   found = Extremes { lowest: min(found.lowest, number), highest: max(found.highest, number) }
