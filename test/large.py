@@ -72,3 +72,21 @@ assert [tuple(row.split()[:2]) for row in rows] == pairs[:700_000]
 assert rows[-1].count("(line ") == len(links) + 1
 
 assert len(run("reconcile", ["K" * 10_000_000, *readable[:1000]], exit_code=1)) == 1003
+
+# A catalog of 900,000 lines is an alias list.
+count = 900_000
+numbered, numbered_packed = map(list, zip(*numbers(count)))
+names = list(islice(spelled(string.ascii_uppercase, *[string.ascii_lowercase] * 4), count))
+provisional = spelled(["2007 "], LETTERS[:24], LETTERS, map(str, range(1, 1501)))
+catalog = [f"{number} {name} ({last})" for number, name, last in zip(numbered, names, provisional)]
+with open("catalog", "w") as file:
+    file.write("\n".join(shuffled(catalog)))
+assert run("convert -a catalog", names) == numbered_packed
+rows = run("reconcile -a catalog", shuffled(catalog))[1:]
+assert [row.split()[1] for row in rows] == numbered_packed
+
+# It's no slower if one name has very many numbers, and one number very many names.
+crowded = [f"{number} Eros" for number in numbered[::2]] + [f"(2) {name}" for name in names[::2]]
+with open("crowded", "w") as file:
+    file.write("\n".join(crowded))
+assert run("convert -a crowded", crowded) == numbered_packed[::2] + ["00002"] * (count // 2)
