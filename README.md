@@ -14,9 +14,9 @@ Cycle counts above 619, which pack with a `_`, are read for 2000 to 2061. The Mi
 
 ## Using it
 
-A list has one designation on each line, in either form, and `#` starts a comment. A line, and so its comment, ends at LF, CR LF, CR, a vertical tab, a form feed, NEL (U+0085), U+2028 or U+2029, in alias lists too. A command that's given no designations or file reads a list from standard input. In a shell, put quotes around `(433)` and `~0000`.
+A list has one target on each line: a designation in either form, or a [catalog form or name](#catalog-forms-and-names). `#` starts a comment. A line, and so its comment, ends at LF, CR LF, CR, a vertical tab, a form feed, NEL (U+0085), U+2028 or U+2029, in alias lists too. A command that's given no designations or file reads a list from standard input. In a shell, put quotes around `(433)` and `~0000`.
 
-On the command line, `2007 TA418` needs no quotes. So arguments that could be one designation with a slip are joined, and refused as they would be in a list:
+On the command line, `2007 TA418` needs no quotes. So arguments that could be one designation with a slip are joined, and read or refused as they would be in a list:
 - A year from 1925 to 2099, and a next argument that begins with a letter, as in `2007 T0418` or `1998 S1`. A provisional or survey designation, or a year such as `A898`, still starts a new entry.
 - An unquoted provisional designation with no cycle count, and one to three digits after it, as in `2024 YR 4`.
 
@@ -46,7 +46,7 @@ When you do mean two asteroids, write `'2019 OK' 433`, `2019 OK '(433)'` or `020
     K07T02A
     2007 TA10
 
-**reconcile** merges duplicate targets, sorts them, and marks likely typing errors with `!`. Each line of the alias list has one asteroid's designations, as in `433 = A898 PA = 1956 PC`. Lines that share a designation are one asteroid.
+**reconcile** merges duplicate targets, sorts them, and marks likely typing errors with `!`. Each line of the alias list has one asteroid's designations, as in `(433) Eros = A898 PA = 1956 PC`. Lines that share a designation are one asteroid.
 
     $ asteroids reconcile examples/tonight.txt --aliases examples/aliases.txt
     TARGET      PACKED   LISTED AS
@@ -65,14 +65,56 @@ These are marked, and never corrected:
 - A near miss of a designation on either list: the case of its letters, one look-alike (0/O, 0/o, 1/I, 1/l, I/l, I/J, 2/Z, 5/S or 8/B), or two swapped neighbors, unless the swap leaves a valid permanent number. To vouch for a target, put it in the alias list, if need be on a line by itself.
 - A half-month that hasn't begun.
 - A target that the aliases give more than one permanent number.
+- A catalog form with a number, whose designation equals or is linked to another row's target.
+
+Near misses and half-months go by the part that a catalog form stands for, as if that were typed alone. A name by itself has no near misses.
 
 The exit code is 0 if all is well, 1 if something was unreadable or marked, 2 for a wrong command line, a file that can't be read or a damaged alias list, and otherwise nonzero if output was lost.
+
+## Catalog forms and names
+
+Every command reads these, with single spaces:
+
+    (433) Eros
+    99942 Apophis (2004 MN4)
+    163899 (2003 SD220)
+    (101955) 1999 RQ36
+    (2024 YR4)
+
+No part may be packed, and the number's parentheses are optional except in the fourth. The designation is a provisional or survey one. The entry stands for its number, or else its designation, and that's all that `convert` and `explain` write. `sort` and LISTED AS show it as typed.
+
+A name has two or more letters, of any script, and otherwise only combining marks, single spaces and ``' ’ ` - . ! |``. Neither `P-L` nor just two ASCII capitals is a name.
+
+There are two limits:
+- In a form without parentheses, the name must begin with an ASCII capital and two small ASCII letters. So the slips `2019 Ok` and `2007 TAl` stay unreadable, and Io needs `(85) Io`.
+- On the command line, catalog forms need quotes, since arguments are joined only as above. Without them, `433 Eros` is two entries, and `1566 Icarus` is one. So is `2007 Bennu`: for those two asteroids, write `'(2007)' Bennu`.
+
+A catalog form may stand wherever a designation does in an alias list, so a catalog is an alias list. There it links its number and designation, and gives its name to that number. On a target list it does neither. A name by itself refuses an alias list.
+
+A target may be a name by itself, and stands for the one number that the aliases give it. Names match ignoring ASCII case, and otherwise exactly. Every command takes `--aliases` (`-a`), but only `reconcile` uses it to merge.
+
+    $ asteroids convert -a examples/aliases.txt apophis '2004 MN4' '(433) Eros'
+    99942
+    K04M04N
+    00433
+
+In every command, a target is unreadable for the first of these reasons that applies. A missing part contradicts nothing, and the alias list's own entries aren't checked.
+
+| When | Reason |
+|-|-|
+| A name by itself has no number | no alias gives that name |
+| It has several, even linked ones | the aliases give that name to more than one number |
+| The aliases give a catalog form's name only to other numbers | the aliases give that name to (433) |
+| They give its number names, and its name is none of them | the aliases call (433) Eros |
+| They link its designation to a number, but not to its own | the aliases link 2004 MN4 to (99942) |
+
+Where several would do, the reason quotes the lowest number, or the name listed first.
 
 ## What's proved
 
 Designations
 - Every designation, written in either form, reads back as itself, so no two share a spelling. So does a number without its parentheses.
-- Text is read as a designation only if it's exactly that designation's packed form, case included, or its readable form, where a number's parentheses are optional.
+- Text is read as a plain designation only if it's exactly that designation's packed form, case included, or its readable form, where a number's parentheses are optional.
 - The sequence has permanent numbers first, by value. Provisional designations follow, by year, half-month, cycle count and then order letter. Surveys are last, as P-L, T-1, T-2 and T-3, each by number. A half-month's places skip I and leave no gap.
 
 What you type
@@ -80,12 +122,19 @@ What you type
 - Each line of a list that has something before its comment becomes one entry, in order and with its line number, and no other line does. A line that holds just a designation is read as that one.
 - No command-line argument is dropped, changed or moved, apart from the spaces around it, and no number or packed form is cut out of a longer one. A designation that the shell split in two is one entry, and so are the arguments in each of the two cases above.
 - Outside those two cases, a readable argument is an entry by itself, unless it's four digits and the next can't be read. A quoted designation with a space in it always is.
-- An alias list is refused exactly when something in it, outside a comment, can't be read.
+- An alias list is refused exactly when something in it, outside a comment, can't be read as a designation or a catalog form.
+
+Catalog forms and names
+- A plain designation means the same asteroid with any alias list.
+- Text is read as a catalog form only if it's exactly one of the five, with nothing left over. That each of the five is recognized, and which texts count as names, are only tested.
+- An alias list gives a name to a number exactly when one of its catalog forms has both, ignoring ASCII case.
+- A target that's recognized as a catalog form is unreadable exactly when the aliases contradict it, in one of the three ways above. Otherwise it stands for its number, or else its designation.
+- Any other target is read exactly when it's a name that the aliases give to just one number, and it stands for that number.
 
 The commands
 - `convert` has one line for each entry. It names the same asteroid, in the form that you asked for or else in the other one, or it's `?` for an unreadable entry.
 - `sort` has one line for each entry, in sequence, with ties in the order typed and unreadable entries last. A line of printable ASCII, with no tab, is printed exactly as typed, apart from the spaces around it. That any other line keeps its meaning is only tested.
-- `reconcile` puts each entry in exactly one row. Two entries share a row exactly when their designations are equal or a chain of alias lines joins them.
+- `reconcile` puts each entry in exactly one row. Two entries share a row exactly when the designations that they stand for are equal, or a chain of alias lines joins them.
 - Its rows are in sequence, and no target comes twice. A row's TARGET and PACKED name the same asteroid, which is the first in sequence of its aliases. An unreadable entry comes last, alone, marked and with no name.
 - A command's report has a problem exactly when an entry was unreadable or a row was marked. Printing that report gives exit code 0 or 1 only if all its output was written, and 1 only for a problem.
 
@@ -97,11 +146,12 @@ The commands
 ## What's only tested
 
 - That the two forms are the Minor Planet Center's: by examples, and against 1.1 million forms made another way.
-- Which valid targets are marked. Drawn lists are compared with a model, which checks that each near miss is marked and that nothing else is, for every look-alike pair and both forms. Half-months that haven't begun, and a second permanent number, are tested on drawn input too.
+- Which valid targets are marked. Drawn lists are compared with a model, which checks that each near miss is marked and that nothing else is, for every look-alike pair and both forms. Half-months that haven't begun, and a second permanent number, are tested on drawn input too. The marks on catalog forms are tested by examples.
+- Which of the five reasons above a target gets, and what it quotes, against a model on drawn alias lists.
 - The reasons and suggestions for unreadable entries, the joining of any other mistyped designation that the shell split, the explanations, and the other exit codes.
 
 ## What's checked at run time
 
-Some indexes and arithmetic are, and so is the rule that a target being marked has only readable entries. A failed check stops the program.
+Some indexes and arithmetic are, and so is the rule that only an unreadable entry is asked for its reason. A failed check stops the program.
 
-Lists are held in memory: reconciling a million targets takes a few seconds and up to 900 MB.
+Lists are held in memory: reconciling a million targets takes a few seconds and up to about 1 GB. Loading a catalog of 900,000 lines as aliases takes about 3 seconds and 700 MB.
