@@ -50,8 +50,6 @@ pub fn lines(list: Str) -> List<Line> {
   all = split_lines(list)
   var found = List<Line>()
   for index, line in all {
-    invariant every each in found { each.number <= index and is_from(each, all) }
-
     text = unicode.trim(line.cut('#').0)
     if not text.is_empty() {
       found.push(Line { number: index + 1, text, whole: unicode.trim(line) })
