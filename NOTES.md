@@ -1,7 +1,7 @@
 # Notes
 
 ## Open questions
-- Should two catalog forms be marked if they give one designation to different numbers, as `99942 (2004 MN4)` and `99924 (2004 MN4)` do? The ticket marks them only if that designation leads to another row's target. So with just those two, and no aliases, both rows are clean.
+- Should a target that's marked as doubtful go to the telescope? The ticket says that `reconcile --to` names the same asteroids as the table, so it's in the list, and only standard error and the exit code tell of its mark.
 
 ## Rules that must always hold
 1. Converting a designation never changes which asteroid it names, and converting it back gives what I started with.
@@ -15,6 +15,8 @@
 9. A name by itself is never guessed: it stands only for the one number that my aliases give it.
 10. A target that my aliases contradict is never read as any asteroid.
 11. A plain designation, readable or packed, means the same asteroid with any alias list.
+12. The printed list names the same asteroids as the table, in the same order.
+13. A comment beside a target stays with that asteroid, and never moves to another.
 
 ## Other rules that a user would notice
 - Only what can be packed is read: numbers from 1 to 15,396,335, years from 1800 to 2099, and survey numbers from 1000 to 9999. Cycle counts end at 619, or for 2000 to 2061 at order letter L of cycle 591,673. Comets and satellites aren't read.
@@ -24,7 +26,7 @@
 - Names match ignoring ASCII case, and otherwise exactly, so `Šteins` matches neither `šteins` nor an S with a combining caron. `io` finds Io, but `IO` is two capitals, and so isn't a name.
 - A name by itself refuses an alias list with the reason that any other such text gets, and never with "no alias gives that name".
 - Near misses and half-months go by the part that a catalog form stands for, so `2092 YR4` and `(2092 YR4)` share one mark. Only that part counts as "on this list", as does the number that a name stands for.
-- A catalog form with a number is marked if its designation equals or is linked to another row's target: once for each such designation, in the order typed, after the row's other marks.
+- A catalog form with a number is marked if its designation equals or is linked to another row's target, or the designation in a readable catalog form of another row: once for each such designation, in the order typed, after the row's other marks. The two rows don't merge.
 - A year before 1925 is written with an A, as in A904 OA. `1904 OA` belongs to an older scheme, and is unreadable.
 - A readable designation needs exactly one space, so `2007TA418` is marked and not merged.
 - Bare digits are a permanent number, even `2007`. Five digits count as packed, so `convert 12345` prints `(12345)`.
@@ -36,7 +38,7 @@
 - Spaces around an entry, and a byte order mark at the start of a list, are ignored.
 - `convert` prints `?` for an unreadable entry. It, `explain` and `sort` give the reason on standard error, and carry on.
 - An entry of exactly five characters is never told that a packed provisional designation has seven. It gets the general reason instead, "it isn't shaped like …".
-- `sort` keeps duplicates in the order typed, keeps a comment that's beside an entry, and drops other comments and blank lines. `convert` and `reconcile` drop all comments.
+- `sort` keeps duplicates in the order typed, keeps a comment that's beside an entry, and drops other comments and blank lines. `convert` and `reconcile`'s table drop all comments.
 - Surveys sort as P-L, T-1, T-2 and T-3, each by number. Unreadable entries come last, in the order typed, and never merge, even with each other.
 - An alias list with anything unreadable in it is refused whole, with each fault listed. There's at most one alias list, and without one only equal designations merge.
 - Aliases that link two permanent numbers merge, and the target is marked.
@@ -47,4 +49,6 @@
 - With no guess on either list, only the mildest repairs are offered. So `_qc0aem` gets just `_qC0aem`, though its other letters may have lost their case too.
 - Whether a half-month has begun goes by today's date in UTC.
 - `reconcile` prints its summary on standard error.
+- An unreadable entry names no asteroid, so neither it nor its comment is in the list that `reconcile --to` prints. So that no target or mark is lost (rules 5 and 6), the table's marked and unreadable rows go to standard error, before the summary.
+- The list compares whole comments, before their control characters are replaced. So `V` and `V; 60 s` are both kept, and so are two that differ only in a control character. Bytes that aren't UTF-8 are already U+FFFD by then.
 - Control characters and bytes that aren't UTF-8 are shown as U+FFFD, though `sort` keeps tabs. `sort` and error messages show a stray byte order mark as U+FFFD too.
