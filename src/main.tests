@@ -378,6 +378,56 @@ test "a catalog form on the target list links nothing, and teaches no name" with
   })
 }
 
+test "two numbers with one designation are both marked, and don't merge" with scenarios {
+  input = "99942 (2004 MN4) # 60 s\n99924 (2004 MN4)\n(99942) 2004 MN4\n(433) 1956 PC\n"
+    + "433 Eros (1956 PC)\n"
+  with_tool(() => {
+    expect run_command("reconcile", input) == CommandResult {
+      exit_code: 1,
+      stdout: """
+        TARGET   PACKED  LISTED AS
+        (433)    00433   (433) 1956 PC (line 4), 433 Eros (1956 PC) (line 5)
+        (99924)  99924   99924 (2004 MN4) (line 2)
+          ! 2004 MN4 is in another row, and no alias links it to (99924).
+        (99942)  99942   99942 (2004 MN4) (line 1), (99942) 2004 MN4 (line 3)
+          ! 2004 MN4 is in another row, and no alias links it to (99942).
+
+        """,
+      stderr: "asteroids: 3 targets, 2 duplicates merged, 2 doubtful, 0 unreadable\n",
+    }
+  })
+}
+
+const commented_aliases = """
+  (433) Eros = A898 PA = 1956 PC # bright
+  99942 Apophis (2004 MN4)
+  101955 Bennu (1999 RQ36)
+  2014 UR116 = 2008 XB
+
+  """
+
+test "a linked designation in another row's form counts, unless it's unreadable" with scenarios {
+  input = "(5001) 2014 UR116\n(5010) 2008 XB\n(163899) 2003 SD220\n(85) Eros (2003 SD220)\n"
+  with_tool(() => {
+    write_file("known", commented_aliases)
+    expect run_command("reconcile -a known", input) == CommandResult {
+      exit_code: 1,
+      stdout: """
+        TARGET    PACKED  LISTED AS
+        (5001)    05001   (5001) 2014 UR116 (line 1)
+          ! 2014 UR116 is in another row, and no alias links it to (5001).
+        (5010)    05010   (5010) 2008 XB (line 2)
+          ! 2008 XB is in another row, and no alias links it to (5010).
+        (163899)  G3899   (163899) 2003 SD220 (line 3)
+        ?         ?       (85) Eros (2003 SD220) (line 4)
+          ! Unreadable: the aliases give that name to (433).
+
+        """,
+      stderr: "asteroids: 3 targets, 0 duplicates merged, 2 doubtful, 1 unreadable\n",
+    }
+  })
+}
+
 test "every command refuses a missing alias list, or one with a name by itself" with scenarios {
   command = each("convert 433", "convert", "explain", "sort", "reconcile")
   with_tool(() => {

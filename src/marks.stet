@@ -8,10 +8,12 @@ import ./readable
 import ./slips { Guess, Slip }
 import ./targets { Target }
 
-// What an entry is judged against. `targets` are in sequence.
+// What an entry is judged against. `targets` are in sequence. `disputed` has the principal of each
+// designation that catalog forms give to more than one of them.
 pub type Evidence {
   listed: Set<Designation>,
   targets: [Target],
+  disputed: Set<Designation>,
   aliases: read Aliases,
   other_numbers: Map<Designation, List<Designation>>,
   today: time.Date,
@@ -26,10 +28,26 @@ pub fn Evidence.new(
   Evidence {
     listed: Set.of(given.filter_map(entry => entry.designation())),
     targets,
+    disputed: disputed_principals(targets, aliases),
     aliases,
     other_numbers: aliases.other_numbers(),
     today,
   }
+}
+
+fn disputed_principals(targets: [Target], aliases: Aliases) -> Set<Designation> {
+  var first_owners = Map<Designation, Designation>(), disputed = Set<Designation>()
+  for target in targets {
+    for entry in target.entries {
+      unnumbered = catalog.parse(entry.text)?.unnumbered else continue
+      principal = aliases.principal(unnumbered)
+      if first_owners.get_or_insert(principal, target.name) != target.name {
+        disputed.add(principal)
+      }
+    }
+  }
+
+  disputed
 }
 
 fn Evidence.supports(self, guess: Guess) -> Bool {
@@ -73,7 +91,8 @@ pub fn Evidence.target_marks(self, target: Target) -> List<Text> {
 
   for unnumbered in Set.of(typed.filter_map(parts => parts.unnumbered)) {
     principal = @aliases.principal(unnumbered)
-    if principal == target.name or not @is_target(principal) { continue }
+    if principal == target.name { continue }
+    if not (@is_target(principal) or @disputed.has(principal)) { continue }
     (other, own) = (readable.write(unnumbered), readable.write(target.name))
     found.push("{other} is in another row, and no alias links it to {own}.")
   }

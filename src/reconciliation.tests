@@ -129,14 +129,74 @@ test "each designation that's in another row is marked once, in order, after the
   ]
 }
 
-test "a designation is in another row just if it equals or is linked to that row's target" {
+test "a designation is in another row if it equals or is linked to that row's target" {
   others = each("", "1\n2040 P-L\n", "A801 AA\n1999 RQ36\n2004 MN4\n")
   list = "{others}433 (1956 PC)\n"
   known = "A898 PA = 1931 PH = 1956 PC"
   expect marks_for(list + each("1956 PC", "(1956 PC)", "I98P00A", "1931 PH"), known)
     == ["1956 PC is in another row, and no alias links it to (433)."]
 
-  expect marks_for(list + each("", "434 (1956 PC)"), each("", known)).is_empty()
+  expect marks_for(list + each("", "434 (1957 PC)"), each("", known)).is_empty()
   expect marks_for(list + "A898 PA").is_empty()
   expect marks_for(list + "1956 PC", "{known} = 433").is_empty()
+}
+
+test "two rows whose catalog forms have the same or linked designations are both marked" {
+  (other, known) = each(("1956 PC", ""), ("A898 PA", "A898 PA = 1931 PH\n1931 PH = 1956 PC"))
+  expect rows_for("434 ({other})\n433 (1956 PC)", known).map(row => row.marks) == [
+    ["1956 PC is in another row, and no alias links it to (433)."],
+    ["{other} is in another row, and no alias links it to (434)."],
+  ]
+}
+
+// Three permanent numbers and three other designations, in true sequence.
+const pool: List<Text> = ["(1)", "(2)", "(3)", "1956 PC", "2004 MN4", "2040 P-L"]
+
+type Numbered = Int where 0 <= it < 3
+type Unnumbered = Int where 3 <= it < 6
+type Any = Int where 0 <= it < 6
+type Typed = alone(Any) | both(Numbered, Unnumbered)
+type FewTyped = List<Typed> where it.size <= 6
+type FewLinks = List<(Any, Any)> where it.size <= 3
+
+test "the rows that are said to share a designation match a model" (
+  list: FewTyped,
+  links: FewLinks,
+) {
+  var first_linked = List.filled_by(pool.size, at => Int(at))
+  for (a, b) in links {
+    joined = [first_linked[a], first_linked[b]]
+    first_linked =
+      first_linked.map(first => if joined.has(first) { min(joined[0], joined[1]) } else { first })
+  }
+
+  // Each readable entry's row, and any designation that it has beside its number.
+  var placed = List<(Int, Int?)>(), lines = List<Text>()
+  for typed in list {
+    match typed {
+      :alone(at) => {
+        lines.push(pool[at])
+        placed.push((first_linked[at], none))
+      }
+      :both(number, other) => {
+        lines.push("{pool[number]} {pool[other]}")
+        is_contradicted = first_linked[other] < 3 and first_linked[other] != first_linked[number]
+        if not is_contradicted { placed.push((first_linked[number], other)) }
+      }
+    }
+  }
+
+  var expected = List<Text>()
+  for (row, beside) in placed.sorted_by(each => each.0) {
+    own = beside else continue
+    is_elsewhere = placed.any(
+      ((other_row, other)) => other_row != row
+        and [other_row, first_linked[other else other_row]].has(first_linked[own])
+    )
+    mark = "{pool[own]} is in another row, and no alias links it to {pool[row]}."
+    if is_elsewhere { _ = expected.push_unique(mark) }
+  }
+
+  known = links.map(((a, b)) => "{pool[a]} = {pool[b]}").join("\n")
+  expect marks_for(lines.join("\n"), known).filter(mark => mark.contains("another row")) == expected
 }
