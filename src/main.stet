@@ -13,10 +13,10 @@ import ./reports { Report }
 // It also reads catalog forms, such as '(433) Eros', and the names that --aliases gives.
 // A command that's given no designations or file reads a list from standard input.
 type Command =
-  | convert(designations: List<Text>, ConvertOptions)  // print each designation in its other form
-  | explain(designations: List<Text>, Options)         // say what each part of a designation means
-  | sort(list: cli.FileOrDash?, Options)               // print a list's lines in true sequence
-  | reconcile(list: cli.FileOrDash?, Options)          // merge, sort and check a target list
+  | convert(designations: List<Text>, ConvertOptions)   // print each designation in its other form
+  | explain(designations: List<Text>, Options)          // say what each part of a designation means
+  | sort(list: cli.FileOrDash?, Options)                // print a list's lines in true sequence
+  | reconcile(list: cli.FileOrDash?, ReconcileOptions)  // merge, sort and check a target list
 
 data Options {
   aliases: cli.File?,  // a list with lines such as: (433) Eros = A898 PA = 1956 PC
@@ -27,9 +27,15 @@ data ConvertOptions {
   to: Form?,           // print them all in this form
 }
 
+data ReconcileOptions {
+  aliases: cli.File?,  // a list with lines such as: (433) Eros = A898 PA = 1956 PC
+  to: Form?,           // print a list in this form, in place of the table
+}
+
 Command is cli.Cli
 Options is cli.Cli { aliases as "-a --aliases FILE" }
 ConvertOptions is cli.Cli { aliases as "-a --aliases FILE", to as "--to" }
+ReconcileOptions is cli.Cli { aliases as "-a --aliases FILE", to as "--to" }
 
 // Bytes that aren't UTF-8 only spoil the entry that they're in.
 fn read_text(path: Path?) -> Text {
@@ -59,7 +65,8 @@ fn run(command: Command) -> Report {
     :sort(list, options) => reports.sort(read_list(list?.path(), read_aliases(options.aliases)))
     :reconcile(list, options) => {
       aliases = read_aliases(options.aliases)
-      reports.reconcile(read_list(list?.path(), aliases), aliases, time.date(Clock.now()))
+      given = read_list(list?.path(), aliases)
+      reports.reconcile(given, aliases, time.date(Clock.now()), options.to)
     }
   }
 }

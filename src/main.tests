@@ -428,6 +428,45 @@ test "a linked designation in another row's form counts, unless it's unreadable"
   })
 }
 
+test "marks and unreadable entries stay out of the list, and go to standard error" with scenarios {
+  (form, stdout) =
+    each(("packed", "00433\nK07TF8A\nK07Tf8A\n"), ("readable", "(433)\n2007 TA158\n2007 TA418\n"))
+  with_tool(() => {
+    expect run_command("reconcile --to {form}", input: "1998 SI\n433\nK07TF8A\n2007 TA418\n")
+      == CommandResult {
+        exit_code: 1,
+        stdout,
+        stderr: """
+          asteroids: check these rows:
+          TARGET      PACKED   LISTED AS
+          2007 TA158  K07TF8A  K07TF8A (line 3)
+            ! K07TF8A differs from K07Tf8A, on this list, only by the case of a letter.
+          ?           ?        1998 SI (line 1)
+            ! Unreadable: the half-month and order letters skip I. Did you mean 1998 SJ?
+          asteroids: 3 targets, 0 duplicates merged, 1 doubtful, 1 unreadable
+
+          """,
+      }
+  })
+}
+
+test "a list with no targets prints nothing but its summary" with scenarios {
+  with_tool(() => {
+    expect run_command("reconcile --to packed", input: "# Clouded out\n\n") == CommandResult {
+      stderr: "asteroids: 0 targets, 0 duplicates merged, 0 doubtful, 0 unreadable\n",
+    }
+  })
+}
+
+test "--to takes just the two forms, and isn't for sort or explain" with scenarios {
+  command =
+    each("reconcile --to table", "reconcile --to", "sort --to packed", "explain --to packed")
+  with_tool(() => {
+    refused = run_command(command, input: "433\n")
+    expect refused.exit_code == 2 and refused.stdout == ""
+  })
+}
+
 test "every command refuses a missing alias list, or one with a name by itself" with scenarios {
   command = each("convert 433", "convert", "explain", "sort", "reconcile")
   with_tool(() => {
@@ -566,7 +605,25 @@ test "reconcile agrees with a model, from the files to the exit code" (
       unreadable,
     ]
     expect done.exit_code == if marks > 0 { 1 } else { 0 }
+
+    (form, column) = each(("readable", 0), ("packed", 1))
+    queue = run_command("reconcile tonight --aliases known --to {form}")
+    expect queue.stdout.lines().map(line => copy line)
+      == expected[1..].filter(row => row.size == 3 and row[0] != "?").map(row => row[column])
+    expect queue.exit_code == done.exit_code
+    expect queue.stderr.lines().map(line => cells_of(line))
+      == marked_rows(expected) + [[done.stderr.trim()]]
   })
+}
+
+// Returns what a list should come with on standard error, before the summary.
+fn marked_rows(expected: [List<Text>]) -> List<List<Text>> {
+  var marked = List<List<Text>>()
+  for at, row in expected {
+    if row.size == 1 { marked.extend(expected[at - 1..at + 1]) }
+  }
+
+  if marked.is_empty() { [] } else { [["asteroids: check these rows:"], expected[0]] + marked }
 }
 
 fn cells_of(line: Str) -> List<Text> {

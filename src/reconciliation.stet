@@ -4,6 +4,7 @@ import unicode
 import ./aliases { Aliases }
 import ./designation { is_before }
 import ./entries { Entry }
+import ./forms { Form }
 import ./marks { Evidence }
 import ./packed
 import ./readable
@@ -13,6 +14,15 @@ part proofs/reconciliation
 
 // `marks` say what looks wrong with the row.
 pub data Row { readable: Text, packed: Text, entries: List<Entry>, marks: List<Text> }
+
+pub fn Row.is_asteroid(self) -> Bool { @packed != "?" }
+
+pub fn Row.name(self, form: Form) -> Str {
+  match form {
+    :readable => @readable
+    :packed => @packed
+  }
+}
 
 pub fn rows(given: [Entry], aliases: Aliases, today: time.Date) -> List<Row> {
   claim every entry in given {

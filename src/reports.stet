@@ -7,7 +7,7 @@ import ./explanation
 import ./forms { Form }
 import ./packed
 import ./readable
-import ./reconciliation
+import ./reconciliation { Row }
 import ./slips
 
 part proofs/reports
@@ -132,7 +132,8 @@ pub fn sort(given: [Entry]) -> Report {
   report
 }
 
-pub fn reconcile(given: [Entry], aliases: Aliases, today: time.Date) -> Report {
+// Prints the table, or with `to`, a list for the telescope's queue.
+pub fn reconcile(given: [Entry], aliases: Aliases, today: time.Date, to: Form?) -> Report {
   // A mark is never passed off as a clean list, and nor is an unreadable entry.
   claim result.has_problems
     == any row in reconciliation.rows(given, aliases, today) { row.marks.size > 0 }
@@ -147,11 +148,26 @@ pub fn reconcile(given: [Entry], aliases: Aliases, today: time.Date) -> Report {
     "{(marked - unreadable).with_commas()} doubtful",
     "{unreadable.with_commas()} unreadable",
   ]
-  Report {
-    output: reconciliation.format(rows),
-    messages: [counts.join(", ")],
-    has_problems: marked > 0,
+
+  // The list has no place for a mark or an unreadable entry, and neither may be lost.
+  var messages = List<Text>()
+  if to is not none and marked > 0 {
+    excerpt = reconciliation.format(rows.filter(row => not row.marks.is_empty()))
+    messages.push("check these rows:\n{excerpt.trim_suffix("\n")}")
   }
+
+  messages.push(counts.join(", "))
+  output = if to is some(form) { queue_list(rows, form) } else { reconciliation.format(rows) }
+  Report { output, messages, has_problems: marked > 0 }
+}
+
+fn queue_list(rows: [Row], form: Form) -> Text {
+  var output = ""
+  for row in rows {
+    if row.is_asteroid() { output.add("{row.name(form)}\n") }
+  }
+
+  output
 }
 
 // Replaces the control characters that a terminal would act on, apart from tabs. It replaces a byte
