@@ -31,6 +31,9 @@ pub fn Entry.designation(self) -> Designation? {
   if @meaning is :asteroid(found) { found } else { none }
 }
 
+// This is empty if the entry has no comment.
+pub fn Entry.comment(self) -> Str { unicode.trim(@with_comment.cut('#').1 else "") }
+
 pub fn Entry.why_unreadable(self) -> Text {
   :unreadable(fault) = @meaning else panic("a readable entry has no fault")
   diagnosis.reason(@text, fault)

@@ -24,6 +24,17 @@ pub fn Row.name(self, form: Form) -> Str {
   }
 }
 
+// Returns the entries' comments in the order typed, without empty or repeated ones.
+pub fn Row.comments(self) -> List<Text> {
+  var found = Set<Text>()
+  for entry in @entries {
+    comment = entry.comment()
+    if not comment.is_empty() { found.add(comment) }
+  }
+
+  found.into_list()
+}
+
 pub fn rows(given: [Entry], aliases: Aliases, today: time.Date) -> List<Row> {
   claim every entry in given {
     any row in result { row.entries.has(entry) }

@@ -164,10 +164,16 @@ pub fn reconcile(given: [Entry], aliases: Aliases, today: time.Date, to: Form?) 
 fn queue_list(rows: [Row], form: Form) -> Text {
   var output = ""
   for row in rows {
-    if row.is_asteroid() { output.add("{row.name(form)}\n") }
+    if row.is_asteroid() { output.add("{queue_line(row, form)}\n") }
   }
 
   output
+}
+
+fn queue_line(row: Row, form: Form) -> Text {
+  comments = row.comments()
+  if comments.is_empty() { return row.name(form) }
+  "{row.name(form)} # {printable(comments.join("; "))}"
 }
 
 // Replaces the control characters that a terminal would act on, apart from tabs. It replaces a byte

@@ -65,3 +65,64 @@ test "a sorted list reads back as the same entries, with none spoiled or correct
   expect entries.from_list(sort(given).output, no_aliases).map(entry => entry.designation())
     == entries.in_sequence(given).map(entry => entry.designation())
 }
+
+const today = time.Date { year: 2027, month: 1, day: 16 }
+
+fn queue_for(list: Str, alias_text: Str = "") -> Text {
+  aliases = alias_list.parse(alias_text)
+  reconcile(entries.from_list(list, aliases), aliases, today, :packed).output
+}
+
+test "an unreadable entry's comment goes to no asteroid, even the one that it may mean" {
+  expect queue_for("433\n(433) Erso # 60 s\nO433 # V\n434", "(433) Eros") == "00433\n00434\n"
+}
+
+test "two numbers with one designation keep their own comments" {
+  expect queue_for("99942 (2004 MN4) # 60 s\n99924 (2004 MN4) # V\n2004 MN4 # R")
+    == "99924 # V\n99942 # 60 s\nK04M04N # R\n"
+}
+
+// The first two are one asteroid, and so are the next two. The last can't be read.
+const spellings: List<Text> = ["Eros", "1956 PC", "2007 TA418", "K07Tf8A", "2040 P-L", "2007 TA0"]
+
+// Each comment as it's typed, and as it's shown.
+const comments: List<(Text, Text)> = [
+  ("V", "V"),
+  ("v", "v"),
+  ("V; 60 s", "V; 60 s"),
+  ("# 2\t433", "# 2\t433"),
+  ("\u{1b}Å", "\u{fffd}Å"),
+  ("\u{feff}Å", "\u{fffd}Å"),
+]
+
+type Choice = Int where 0 <= it < 6
+data Commented { target: Choice?, comment: Choice?, space: Choice, end: Choice }
+
+test "the list's comments match a model" (lines: List<Commented>) {
+  var list = ""
+  for line in lines {
+    space = ["", "", " ", " \t", "\u{a0}", "\u{3000}"][line.space]
+    if line.target is some(at) { list.add(spellings[at]) }
+    if line.comment is some(at) { list.add("{space}#{space}{comments[at].0}{space}") }
+    if line.comment is none and line.space > 0 { list.add("#{space}") }
+    list.add(["\n", "\r\n", "\r", "\u{c}", "\u{85}", "\u{2028}"][line.end])
+  }
+
+  var expected = ""
+  for (name, first, last) in [("00433", 0, 1), ("K07Tf8A", 2, 3), ("PLS2040", 4, 4)] {
+    own = lines.filter(line => line.target is some(at) and first <= at <= last)
+    if own.is_empty() { continue }
+
+    var kept = List<Choice>()
+    expected.add(name)
+    for at in own.filter_map(line => line.comment) {
+      if kept.has(at) { continue }
+      expected.add("{if kept.is_empty() { " # " } else { "; " }}{comments[at].1}")
+      kept.push(at)
+    }
+
+    expected.add("\n")
+  }
+
+  expect queue_for(list, "433 Eros (1956 PC) # bright") == expected
+}
