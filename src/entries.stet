@@ -32,7 +32,15 @@ pub fn Entry.designation(self) -> Designation? {
 }
 
 // This is empty if the entry has no comment.
-pub fn Entry.comment(self) -> Str { unicode.trim(@with_comment.cut('#').1 else "") }
+pub fn Entry.comment(self) -> Str {
+  claim if @with_comment.find('#') is some(at) {
+    result == unicode.trim(@with_comment[at + 1..])
+  } else {
+    result == ""
+  }
+
+  unicode.trim(@with_comment.cut('#').1 else "")
+}
 
 pub fn Entry.why_unreadable(self) -> Text {
   :unreadable(fault) = @meaning else panic("a readable entry has no fault")

@@ -4,7 +4,7 @@ import unicode
 import ./aliases { Aliases }
 import ./designation { is_before }
 import ./entries { Entry }
-import ./forms { Form }
+import ./forms { Form, is_plain }
 import ./marks { Evidence }
 import ./packed
 import ./readable
@@ -26,13 +26,30 @@ pub fn Row.name(self, form: Form) -> Str {
 
 // Returns the entries' comments in the order typed, without empty or repeated ones.
 pub fn Row.comments(self) -> List<Text> {
+  claim result == first_comments(@entries)
+
   var found = Set<Text>()
-  for entry in @entries {
+  for at, entry in @entries {
+    invariant found.keys() == first_comments(@entries[..at])
+
     comment = entry.comment()
     if not comment.is_empty() { found.add(comment) }
   }
 
   found.into_list()
+}
+
+spec fn first_comments(listed: [Entry]) -> [Text] {
+  // No comment is lost, and none comes from anywhere but these entries.
+  claim every entry in listed { entry.comment() == "" or result.has(entry.comment()) }
+  claim every comment in result {
+    comment != "" and any entry in listed { entry.comment() == comment }
+  }
+
+  last = listed.last() else return []
+  earlier = first_comments(listed[..listed.size - 1])
+  comment: Text = last.comment()
+  if comment == "" or earlier.has(comment) { earlier } else { earlier + [comment] }
 }
 
 pub fn rows(given: [Entry], aliases: Aliases, today: time.Date) -> List<Row> {
@@ -57,6 +74,18 @@ pub fn rows(given: [Entry], aliases: Aliases, today: time.Date) -> List<Row> {
     }
   }
 
+  claim every row in result { is_plain(row.readable) and is_plain(row.packed) }
+  claim every row in result {
+    every entry in row.entries { row.is_asteroid() == (entry.designation() is not none) }
+  }
+
+  // An asteroid's entries are in the order typed.
+  claim every row in result {
+    if packed.parse(row.packed) is some(name) {
+      row.entries == targets.entries_for(name, given, aliases)
+    }
+  }
+
   // The rows are in true sequence, no target comes twice, and unreadable entries come last.
   claim every later in 0..result.size {
     every earlier in 0..later {
@@ -76,10 +105,32 @@ pub fn rows(given: [Entry], aliases: Aliases, today: time.Date) -> List<Row> {
   named + unnamed
 }
 
+// An asteroid has a comment exactly when it was typed beside one of that asteroid's designations.
+pub proof fn comments_stay_with_their_asteroid(
+  given: [Entry],
+  aliases: Aliases,
+  today: time.Date,
+  comment: Text,
+) {
+  require comment != ""
+  claim every row in rows(given, aliases, today) {
+    if row.comments() returns comments {
+      if packed.parse(row.packed) is some(name) {
+        comments.has(comment) == any entry in given {
+          entry.comment() == comment
+            and entry.designation() is some(typed)
+            and aliases.principal(typed) == name
+        }
+      }
+    }
+  }
+}
+
 fn target_row(target: Target, evidence: Evidence) -> Row {
   claim readable.parse(result.readable) == target.name
     and packed.parse(result.packed) == target.name
   claim result.entries == target.entries
+  claim is_plain(result.readable) and is_plain(result.packed)
 
   proof readable.reading_undoes_writing(target.name)
   proof packed.unpacking_undoes_packing(target.name)

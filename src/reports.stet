@@ -4,7 +4,7 @@ import time
 import ./aliases { Aliases }
 import ./entries { Entry }
 import ./explanation
-import ./forms { Form }
+import ./forms { Form, is_plain }
 import ./packed
 import ./readable
 import ./reconciliation { Row }
@@ -139,6 +139,14 @@ pub fn reconcile(given: [Entry], aliases: Aliases, today: time.Date, to: Form?) 
     == any row in reconciliation.rows(given, aliases, today) { row.marks.size > 0 }
   claim if any entry in given { entry.designation() is none } { result.has_problems }
 
+  // The list has a line for each asteroid of the table, in the same order, and nothing else.
+  claim if to is some(form) {
+    result.output.bytes.line_list()
+      == reconciliation.rows(given, aliases, today)
+        .filter(row => row.is_asteroid())
+        .map(row => queue_line(row, form).bytes)
+  }
+
   rows = reconciliation.rows(given, aliases, today)
   unreadable = given.count(entry => entry.designation() is none)
   marked = rows.count(row => not row.marks.is_empty())
@@ -162,15 +170,39 @@ pub fn reconcile(given: [Entry], aliases: Aliases, today: time.Date, to: Form?) 
 }
 
 fn queue_list(rows: [Row], form: Form) -> Text {
+  proved require every row in rows { is_plain(row.name(form)) }
+  claim result.bytes.line_list()
+    == rows.filter(row => row.is_asteroid()).map(row => queue_line(row, form).bytes)
+
   var output = ""
-  for row in rows {
-    if row.is_asteroid() { output.add("{queue_line(row, form)}\n") }
+  spec var printed: [Text] = []
+  for at, row in rows {
+    invariant output.bytes == as_lines(printed)
+    invariant printed
+      == rows[..at].filter(each => each.is_asteroid()).map(each => queue_line(each, form))
+    invariant every line in printed { not line.has('\n') and not line.has('\r') }
+
+    if not row.is_asteroid() { continue }
+    line = queue_line(row, form)
+    output.add("{line}\n")
+    spec printed = printed + [line]
   }
 
+  proof lines_read_back(printed)
   output
 }
 
 fn queue_line(row: Row, form: Form) -> Text {
+  claim if is_plain(row.name(form)) { not result.has('\n') and not result.has('\r') }
+
+  // The line begins with the row's PACKED or TARGET, and the rest is that row's own comments.
+  spec name = if form == :packed { row.packed } else { row.readable }
+  claim if row.comments().size == 0 {
+    result == name
+  } else {
+    result.bytes == name.bytes + " # ".bytes + printable(row.comments().join("; ")).bytes
+  }
+
   comments = row.comments()
   if comments.is_empty() { return row.name(form) }
   "{row.name(form)} # {printable(comments.join("; "))}"

@@ -3,10 +3,6 @@ part of reports
 
 spec fn as_lines(lines: [Text]) -> [u8] { lines.flat_map(line => line.bytes + ['\n']) }
 
-spec fn is_plain(line: [u8]) -> Bool {
-  every byte in line { ' ' <= byte <= '~' }
-}
-
 proof fn lines_read_back(lines: [Text]) {
   require every line in lines { not line.has('\n') and not line.has('\r') }
   claim as_lines(lines).line_list() == lines.map(line => line.bytes)
