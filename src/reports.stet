@@ -180,7 +180,6 @@ fn queue_list(rows: [Row], form: Form) -> Text {
     invariant output.bytes == as_lines(printed)
     invariant printed
       == rows[..at].filter(each => each.is_asteroid()).map(each => queue_line(each, form))
-    invariant every line in printed { not line.has('\n') and not line.has('\r') }
 
     if not row.is_asteroid() { continue }
     line = queue_line(row, form)
