@@ -65,9 +65,19 @@ These are marked, and never corrected:
 - A near miss of a designation on either list: the case of its letters, one look-alike (0/O, 0/o, 1/I, 1/l, I/l, I/J, 2/Z, 5/S or 8/B), or two swapped neighbors, unless the swap leaves a valid permanent number. To vouch for a target, put it in the alias list, if need be on a line by itself.
 - A half-month that hasn't begun.
 - A target that the aliases give more than one permanent number.
-- A catalog form with a number, whose designation equals or is linked to another row's target.
+- A catalog form with a number, whose designation equals or is linked to another row's target, or the designation in a readable catalog form of another row. So `99942 (2004 MN4)` and `99924 (2004 MN4)` are both marked.
 
 Near misses and half-months go by the part that a catalog form stands for, as if that were typed alone. A name by itself has no near misses.
+
+**reconcile --to packed** or **--to readable** prints a list for the telescope's queue, in place of the table. It has one line for each asteroid, in sequence: its PACKED or its TARGET, and then your comments on it.
+
+    $ printf 'Apophis # priority 1\n433\nK04M04N # 60 s\n' | asteroids reconcile -a examples/aliases.txt --to packed
+    00433
+    99942 # priority 1; 60 s
+    asteroids: 2 targets, 1 duplicate merged, 0 doubtful, 0 unreadable
+
+- A comment is what follows the first `#` on an entry's line, without the spaces around it, and its characters are shown as `sort` shows them. An asteroid gets those of all its entries, in the order typed, apart from empty ones and exact repeats. Comments on lines by themselves, and in the alias list, are dropped.
+- A marked asteroid is in the list, and an unreadable entry isn't. The table's rows for both go to standard error, with their marks, so read those before you load the queue. The summary, which is on standard error too, and the exit code are the same as with the table.
 
 The exit code is 0 if all is well, 1 if something was unreadable or marked, 2 for a wrong command line, a file that can't be read or a damaged alias list, and otherwise nonzero if output was lost.
 
@@ -136,17 +146,19 @@ The commands
 - `sort` has one line for each entry, in sequence, with ties in the order typed and unreadable entries last. A line of printable ASCII, with no tab, is printed exactly as typed, apart from the spaces around it. That any other line keeps its meaning is only tested.
 - `reconcile` puts each entry in exactly one row. Two entries share a row exactly when the designations that they stand for are equal, or a chain of alias lines joins them.
 - Its rows are in sequence, and no target comes twice. A row's TARGET and PACKED name the same asteroid, which is the first in sequence of its aliases. An unreadable entry comes last, alone, marked and with no name.
+- `reconcile --to` has one line for each row that names an asteroid, in the same order, and no other line. It's that row's PACKED or TARGET, as you asked, and then any comments, after ` # ` and joined by `; `.
+- An asteroid has a comment exactly when it isn't empty and was typed beside one of that asteroid's entries. Each comes once, in the order typed. If they're all printable ASCII, with no tab, they're printed exactly. How other characters are shown is only tested.
 - A command's report has a problem exactly when an entry was unreadable or a row was marked. Printing that report gives exit code 0 or 1 only if all its output was written, and 1 only for a problem.
 
 ### Where the proofs stop
 - They start from the text of a list, or from the arguments, and end at a command's report. Reading the options and files, decoding them as UTF-8, and passing them to the right command are only tested.
-- For `reconcile` they end at the rows. Laying those out as a table, with LISTED AS and the summary's counts, is tested against a model.
+- For `reconcile`'s table they end at the rows. Laying those out, with LISTED AS and the summary's counts, is tested against a model, and so are the marked rows that `--to` prints on standard error.
 - They cover calls that return, so they don't rule out a panic or running out of memory. They rely on what Stet's libraries claim, such as which characters are spaces.
 
 ## What's only tested
 
 - That the two forms are the Minor Planet Center's: by examples, and against 1.1 million forms made another way.
-- Which valid targets are marked. Drawn lists are compared with a model, which checks that each near miss is marked and that nothing else is, for every look-alike pair and both forms. Half-months that haven't begun, and a second permanent number, are tested on drawn input too. The marks on catalog forms are tested by examples.
+- Which valid targets are marked. Drawn lists are compared with a model, which checks that each near miss is marked and that nothing else is, for every look-alike pair and both forms. Half-months that haven't begun, and a second permanent number, are tested on drawn input too. "Is in another row" is compared with a model too, and the other marks on catalog forms are tested by examples.
 - Which of the five reasons above a target gets, and what it quotes, against a model on drawn alias lists.
 - The reasons and suggestions for unreadable entries, the joining of any other mistyped designation that the shell split, the explanations, and the other exit codes.
 
@@ -154,4 +166,4 @@ The commands
 
 Some indexes and arithmetic are, and so is the rule that only an unreadable entry is asked for its reason. A failed check stops the program.
 
-Lists are held in memory: reconciling a million targets takes a few seconds and up to about 1 GB. Loading a catalog of 900,000 lines as aliases takes about 3 seconds and 700 MB.
+Lists are held in memory: reconciling a million targets takes a few seconds and up to about 1 GB, or 1.2 GB if they're all marked. Loading a catalog of 900,000 lines as aliases takes about 3 seconds and 700 MB.
