@@ -122,37 +122,42 @@ Where several would do, the reason quotes the lowest number, or the name listed 
 
 ## What's proved
 
+Here a plain designation is one in readable or packed form, as opposed to a catalog form or a name.
+
 Designations
 - Every designation, written in either form, reads back as itself, so no two share a spelling. So does a number without its parentheses.
 - Text is read as a plain designation only if it's exactly that designation's packed form, case included, or its readable form, where a number's parentheses are optional.
-- The sequence has permanent numbers first, by value. Provisional designations follow, by year, half-month, cycle count and then order letter. Surveys are last, as P-L, T-1, T-2 and T-3, each by number. A half-month's places skip I and leave no gap.
+- The sequence has permanent numbers first, by value. Provisional designations follow, by year, half-month, cycle count and then order letter. Surveys are last, as P-L, T-1, T-2 and T-3, each by number. Counting through a half-month skips the letter I, and nothing else.
 
 What you type
 - A list is split into lines at each of the line ends above, and nowhere else, so no comment runs past one.
 - Each line of a list that has something before its comment becomes one entry, in order and with its line number, and no other line does. A line that holds just a designation is read as that one.
-- No command-line argument is dropped, changed or moved, apart from the spaces around it, and no number or packed form is cut out of a longer one. A designation that the shell split in two is one entry, and so are the arguments in each of the two cases above.
-- Outside those two cases, a readable argument is an entry by itself, unless it's four digits and the next can't be read. A quoted designation with a space in it always is.
+- Every command-line argument goes into an entry, in order and unchanged apart from the spaces around it. No number or packed form is cut out of a longer argument.
+- A designation that the shell split in two is one entry. So are slips such as `2007 T0418` and `2024 YR 4`, by the two joining rules under [Using it](#using-it).
+- A quoted designation with a space in it is always an entry by itself. Outside those two rules, so is any other plain designation, unless it's four digits and the next argument isn't a plain designation. That exception covers `4179 Apophis`, which is one entry even when the aliases know the name.
 - An alias list is refused exactly when something in it, outside a comment, can't be read as a designation or a catalog form.
 
 Catalog forms and names
-- A plain designation means the same asteroid with any alias list.
-- Text is read as a catalog form only if it's exactly one of the five, with nothing left over. That each of the five is recognized, and which texts count as names, are only tested.
+- A plain designation is read the same way with any alias list, though `reconcile` may print it under one of its aliases.
+- Text is read as a catalog form only if it's exactly one of the five, with nothing left over.
 - An alias list gives a name to a number exactly when one of its catalog forms has both, ignoring ASCII case.
-- A target that's recognized as a catalog form is unreadable exactly when the aliases contradict it, in one of the three ways above. Otherwise it stands for its number, or else its designation.
-- Any other target is read exactly when it's a name that the aliases give to just one number, and it stands for that number.
+- A target that's recognized as a catalog form is unreadable exactly when the aliases contradict it, in one of the last three ways in the table above. Otherwise it stands for its number, or else its designation.
+- A target that's neither a plain designation nor a catalog form is read exactly when it's a name that the aliases give to just one number, and it stands for that number.
 
 The commands
 - `convert` has one line for each entry. It names the same asteroid, in the form that you asked for or else in the other one, or it's `?` for an unreadable entry.
-- `sort` has one line for each entry, in sequence, with ties in the order typed and unreadable entries last. A line of printable ASCII, with no tab, is printed exactly as typed, apart from the spaces around it. That any other line keeps its meaning is only tested.
+- `sort` has one line for each entry, in sequence, with ties in the order typed and unreadable entries last. A line of printable ASCII is printed exactly as typed, apart from the spaces around it.
 - `reconcile` puts each entry in exactly one row. Two entries share a row exactly when the designations that they stand for are equal, or a chain of alias lines joins them.
 - Its rows are in sequence, and no target comes twice. A row's TARGET and PACKED name the same asteroid, which is the first in sequence of its aliases. An unreadable entry comes last, alone, marked and with no name.
 - `reconcile --to` has one line for each row that names an asteroid, in the same order, and no other line. It's that row's PACKED or TARGET, as you asked, and then any comments, after ` # ` and joined by `; `.
-- An asteroid has a comment exactly when it isn't empty and was typed beside one of that asteroid's entries. Each comes once, in the order typed. If they're all printable ASCII, with no tab, they're printed exactly. How other characters are shown is only tested.
-- A command's report has a problem exactly when an entry was unreadable or a row was marked. Printing that report gives exit code 0 or 1 only if all its output was written, and 1 only for a problem.
+- An asteroid has a comment exactly when it isn't empty and was typed beside one of that asteroid's entries. Each comes once, in the order typed. If they're all printable ASCII, they're printed exactly.
+- Printing a command's answer gives exit code 0 or 1 only if all of its standard output was written. The code is then 1 exactly when an entry was unreadable or a row was marked.
 
 ### Where the proofs stop
-- They start from the text of a list, or from the arguments, and end at a command's report. Reading the options and files, decoding them as UTF-8, and passing them to the right command are only tested.
-- For `reconcile`'s table they end at the rows. Laying those out, with LISTED AS and the summary's counts, is tested against a model, and so are the marked rows that `--to` prints on standard error.
+- They start from the text of a list, or from the arguments. Reading the options and files, decoding them as UTF-8, running the right command and passing on its answer to be printed are only tested.
+- That each of the five catalog forms is recognized, and which texts count as names, are only tested, in target lists and alias lists alike.
+- If a line of `sort`, or any of an asteroid's comments, has a tab or another character outside printable ASCII, such as `°`, it still prints as one line. But the text of that line, or of all those comments, is only tested.
+- For `reconcile`'s table the proofs end at the rows. Laying those out, with LISTED AS and the summary's counts, is tested against a model, and so are the marked rows that `--to` prints on standard error.
 - They cover calls that return, so they don't rule out a panic or running out of memory. They rely on what Stet's libraries claim, such as which characters are spaces.
 
 ## What's only tested
@@ -166,4 +171,4 @@ The commands
 
 Some indexes and arithmetic are, and so is the rule that only an unreadable entry is asked for its reason. A failed check stops the program.
 
-Lists are held in memory: reconciling a million targets takes a few seconds and up to about 1 GB, or 1.2 GB if they're all marked. Loading a catalog of 900,000 lines as aliases takes about 3 seconds and 700 MB.
+Lists are held in memory: reconciling a million targets takes a few seconds and up to about 1 GB, or 1.2 to 1.6 GB if they're all marked. Loading a catalog of 900,000 lines as aliases takes about 3 seconds and 700 MB.
