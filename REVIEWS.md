@@ -26,3 +26,30 @@ Each of these follows README.md or NOTES.md, but could hurt. The worst come firs
 - `2024 YR4` followed by an invisible U+200E is rightly unreadable, but the table leaves that character out, so the entry looks perfect. `sort` shows it as U+FFFD.
 - NOTES.md says that the guesses for an unreadable target go by what's on either list. That's so only in `reconcile`.
 - A million commented packed forms, nearly all marked and with over two marks each on average, took 1.6 GB with `--to packed`. README.md gave 1.2 GB for a list that's all marked.
+
+## 2027-01-08, a second review, at a1bd5ba
+
+**No bug found.** I looked where the first review didn't.
+
+### What I tried
+- `explain` on 46,000 provisional designations, covering every half-month from 1800 to 2099, and on 20,000 numbers. The forms, dates and counts agreed with a model written for this review.
+- 69,000 slips made from known designations: case, look-alikes and swaps. Every suggestion was readable, and none came twice. With the originals as aliases, each slip that should be marked named its original, and LISTED AS had each line once. Of 6,000 typed unquoted, none became two asteroids with exit code 0.
+- Lists cut short, two lists run together, one file or pipe as both lists, and the commands piped into each other. Also a terminal, input that came a byte at a time and then stalled, slow readers on non-blocking pipes, and arguments and file names that aren't UTF-8.
+- Comets, misspelled names, and names with words after them.
+- `explain` on a million numbers, 100,000 arguments, 900,000 aliases on one line or with one name, and 1.4 million lines of orbits given as either list. None took over 6 seconds.
+- README.md's release command, on a fresh clone.
+
+### For the owner to decide
+None of these breaks a rule in README.md or NOTES.md, but each could hurt. The worst come first, numbered on from the first review's. Commands are `reconcile --to packed` with no aliases, unless they say otherwise. All give exit code 0.
+
+10. **A word after a name turns off the check of its number.** With examples/aliases.txt, `99924 Apophis` is rightly refused. But `99924 Apophis tonight` and `99924 Apophis.` print as 99924. So does another spelling: with the alias `(2867) Šteins`, the wrong `2876 Steins` prints as 02876, though the right `2867 Steins` would be refused. A note without its `#` is dropped too, so `433 Eros - do not observe` prints as 00433. As in 2, should a name that the aliases don't confirm be marked?
+11. **A list that's cut short names another asteroid.** A last line `2007 TA418` that's cut to `2007 TA4` prints as K07T04A, and cut after its year, as 02007. With the alias `2014 UR116 = 2008 XB` cut after `2008`, the correct target `2014 UR116` prints as 02008. Should a last line with no line end get a warning?
+12. **A future half-month can reach the queue unmarked.** With the alias `6344 P-L = 2070 RR9`, a slip for 2007 RR9, the correct target `6344 P-L` prints as K70R09R. Should the mark go by the row's TARGET, as well as by what was typed?
+13. **Any parentheses let a mistyped designation pass for a number and a name.** `2007 TAl` and `2019 Ok` are refused, but `(2007) TAl`, `(2019) Ok` and `6344 P-l (2007 RR9)` print as 02007, 02019 and 06344. Should these be marked?
+14. **Converting a list first hides its near misses.** `K07TF8A` beside `2007 TA418` is marked, but after `convert --to readable` nothing is. Should README.md say to reconcile first?
+15. **An empty queue looks like success.** `asteroids sort missing.txt | asteroids reconcile --to packed` prints no list. Nor does a list piped to `reconcile -a /dev/stdin --to packed`, where it's all taken as the aliases. Standard error does say "0 targets", but `sort -a /dev/stdin` says nothing. Should a list with no targets give exit code 1?
+
+### Smaller things
+- With no guess on either list, the only suggestion can be the wrong asteroid. `K26fF5X`, a swap in K26Ff5X, gets just K26FF5X. `1916 QF`, a swap in 1961 QF, gets just A916 QF.
+- `sort` and `reconcile` take a file, but `convert tonight.txt` answers "no alias gives that name".
+- `reconcile` took 2.8 GB on the 290 MB of orbits. README.md's figures for memory hold only for short lines.
