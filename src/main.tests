@@ -490,6 +490,38 @@ test "marks and unreadable entries stay out of the list, and go to standard erro
   })
 }
 
+test "a slip in the aliases doesn't replace a number that's listed" with scenarios {
+  with_tool(() => {
+    write_file("known", "99942 Apophis (2004 MN4)\n99924 = 2004 MN4\n")
+    done =
+      run_command("reconcile -a known --to packed", input: "99942 # 60 s\n99930\nK04M04N # V\n")
+    expect done.stdout == "99930\n99942 # 60 s; V\n"
+    expect done.exit_code == 1 and done.stderr.contains("permanent number: also (99924).")
+  })
+}
+
+test "a row has its lowest listed number, and its mark has the others in sequence" with scenarios {
+  with_tool(() => {
+    write_file("known", "(433) Eros = 434 = 432\n5010 = 5001 = 2014 UR116\n710 = 701 = 720\n")
+    expect run_command("reconcile -a known", input: "434\nEros\n2014 UR116\n00720\n705\n")
+      == CommandResult {
+        exit_code: 1,
+        stdout: """
+          TARGET  PACKED  LISTED AS
+          (433)   00433   434 (line 1), Eros (line 2)
+            ! The aliases give this target more than one permanent number: also (432), (434).
+          (705)   00705   705 (line 5)
+          (720)   00720   00720 (line 4)
+            ! The aliases give this target more than one permanent number: also (701), (710).
+          (5001)  05001   2014 UR116 (line 3)
+            ! The aliases give this target more than one permanent number: also (5010).
+
+          """,
+        stderr: "asteroids: 4 targets, 1 duplicate merged, 3 doubtful, 0 unreadable\n",
+      }
+  })
+}
+
 test "a list with no targets prints nothing but its summary" with scenarios {
   with_tool(() => {
     expect run_command("reconcile --to packed", input: "# Clouded out\n\n") == CommandResult {
