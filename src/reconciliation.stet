@@ -74,6 +74,14 @@ pub fn rows(given: [Entry], aliases: Aliases, today: time.Date) -> List<Row> {
     }
   }
 
+  // An asteroid that's listed by a permanent number is printed under a number that was listed.
+  claim every row in result {
+    if any entry in row.entries { entry.designation() is some(:numbered(_)) } {
+      packed.parse(row.packed) is some(:numbered(_))
+        and any entry in row.entries { entry.designation() == packed.parse(row.packed) }
+    }
+  }
+
   claim every row in result { is_plain(row.readable) and is_plain(row.packed) }
   claim every row in result {
     every entry in row.entries { row.is_asteroid() == (entry.designation() is not none) }
