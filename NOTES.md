@@ -17,6 +17,7 @@
 11. A plain designation, readable or packed, means the same asteroid with any alias list.
 12. The printed list names the same asteroids as the table, in the same order.
 13. A comment beside a target stays with that asteroid, and never moves to another.
+14. If I list an asteroid by a permanent number, it's printed under a number that I listed.
 
 ## Other rules that a user would notice
 - Only what can be packed is read: numbers from 1 to 15,396,335, years from 1800 to 2099, and survey numbers from 1000 to 9999. Cycle counts end at 619, or for 2000 to 2061 at order letter L of cycle 591,673. Comets and satellites aren't read.
@@ -42,7 +43,7 @@
 - Surveys sort as P-L, T-1, T-2 and T-3, each by number. Unreadable entries come last, in the order typed, and never merge, even with each other.
 - An alias list with anything unreadable in it is refused whole, with each fault listed. There's at most one alias list, and without one only equal designations merge.
 - Aliases that link two permanent numbers merge, and the target is marked.
-- A merged target is named by the first of its aliases in sequence, which is its permanent number if it has one. For an unnumbered asteroid, that may not be the Minor Planet Center's principal designation.
+- A name by itself counts as listing its number. So with `(433) Eros = 434`, the entries `434` and `Eros` print as (433).
 - Swapped digits in a valid permanent number aren't marked, since pairs such as 12 and 21 are common. That includes the base-62 digits after `~`.
 - A near miss goes by the spelling that was typed. Beside `2007 TA418`, `K07TF8A` is marked, but its readable form `2007 TA158` isn't.
 - Where one of the guesses for an unreadable target is on either list, the guesses that aren't are left out. A near miss of a designation on either list is always among them.

@@ -60,11 +60,13 @@ When you do mean two asteroids, write `'2019 OK' 433`, `2019 OK '(433)'` or `020
       ! Unreadable: the half-month and order letters skip I. Did you mean 1998 SJ?
     asteroids: 5 targets, 2 duplicates merged, 1 doubtful, 1 unreadable
 
+A row is named and sorted by the lowest permanent number that one of its entries stands for. If none stands for one, it goes by the first of its aliases in sequence. An unnumbered TARGET may not be the Minor Planet Center's principal designation.
+
 These are marked, and never corrected:
 - An entry that can't be read, with the reason and any likely meanings.
 - A near miss of a designation on either list: the case of its letters, one look-alike (0/O, 0/o, 1/I, 1/l, I/l, I/J, 2/Z, 5/S or 8/B), or two swapped neighbors, unless the swap leaves a valid permanent number. To vouch for a target, put it in the alias list, if need be on a line by itself.
 - A half-month that hasn't begun.
-- A target that the aliases give more than one permanent number.
+- A target that the aliases give more than one permanent number. The mark lists the others, in sequence.
 - A catalog form with a number, whose designation equals or is linked to another row's target, or the designation in a readable catalog form of another row. So `99942 (2004 MN4)` and `99924 (2004 MN4)` are both marked.
 
 Near misses and half-months go by the part that a catalog form stands for, as if that were typed alone. A name by itself has no near misses.
@@ -148,7 +150,7 @@ The commands
 - `convert` has one line for each entry. It names the same asteroid, in the form that you asked for or else in the other one, or it's `?` for an unreadable entry.
 - `sort` has one line for each entry, in sequence, with ties in the order typed and unreadable entries last. A line of printable ASCII is printed exactly as typed, apart from the spaces around it.
 - `reconcile` puts each entry in exactly one row. Two entries share a row exactly when the designations that they stand for are equal, or a chain of alias lines joins them.
-- Its rows are in sequence, and no target comes twice. A row's TARGET and PACKED name the same asteroid, which is the first in sequence of its aliases. An unreadable entry comes last, alone, marked and with no name.
+- Its rows are in sequence, and no target comes twice. A row's TARGET and PACKED are the same designation: the lowest permanent number that one of its entries stands for, or else the first in sequence of its aliases. So an asteroid that you list by a number is printed under a number that you listed. An unreadable entry comes last, alone, marked and with no name.
 - `reconcile --to` has one line for each row that names an asteroid, in the same order, and no other line. It's that row's PACKED or TARGET, as you asked, and then any comments, after ` # ` and joined by `; `.
 - An asteroid has a comment exactly when it isn't empty and was typed beside one of that asteroid's entries. Each comes once, in the order typed. If they're all printable ASCII, they're printed exactly.
 - Printing a command's answer gives exit code 0 or 1 only if all of its standard output was written. The code is then 1 exactly when an entry was unreadable or a row was marked.

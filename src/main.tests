@@ -620,11 +620,21 @@ fn first_of_each(known: AliasLines) -> List<Int> {
 // Returns the cells of the table that reconcile should print. A mark is a row with one cell.
 fn expected_table(list: [ListLine], known: AliasLines) -> List<List<Text>> {
   firsts = first_of_each(known)
+  has_two_numbers = firsts[1] == 0
+
+  // The second number names their row if it's listed, and the first isn't.
+  listed_numbers = [0, 1].filter(at => list.any(line => line is :target(each, _) and each == at))
+  names = firsts.map(first => if has_two_numbers and first == 0 and listed_numbers == [1] {
+    1
+  } else {
+    first
+  })
+
   var expected: List<List<Text>> = [["TARGET", "PACKED", "LISTED AS"]]
-  for first, (readable_form, packed_form) in asteroids {
+  for name, (readable_form, packed_form) in asteroids {
     var numbers = Map<Text, List<Text>>()
     for at, line in list {
-      if line is :target(asteroid, form) and firsts[asteroid] == first {
+      if line is :target(asteroid, form) and names[asteroid] == name {
         numbers.get_or_insert(spelled(asteroid, form), []).push("{at + 1}")
       }
     }
@@ -636,9 +646,10 @@ fn expected_table(list: [ListLine], known: AliasLines) -> List<List<Text>> {
     }
 
     expected.push([readable_form, packed_form, listed.join(", ")])
-    if first == 0 and firsts[1] == 0 {
+    if has_two_numbers and name <= 1 {
+      other = asteroids[1 - name].0
       expected.push([
-        "! The aliases give this target more than one permanent number: also (100345).",
+        "! The aliases give this target more than one permanent number: also {other}.",
       ])
     }
   }

@@ -70,8 +70,10 @@ pub fn Evidence.unreadable_mark(self, entry: Entry) -> Text {
 
 pub fn Evidence.target_marks(self, target: Target) -> List<Text> {
   var found = List<Text>()
-  if @other_numbers.get(target.name) is some(numbers) {
-    names = numbers.map(number => readable.write(number)).join(", ")
+  own_principal = @aliases.principal(target.name)
+  if @other_numbers.get(own_principal) is some(numbers) {
+    others = ([own_principal] + numbers).filter(number => number != target.name)
+    names = others.map(number => readable.write(number)).join(", ")
     found.push("The aliases give this target more than one permanent number: also {names}.")
   }
 
@@ -91,7 +93,7 @@ pub fn Evidence.target_marks(self, target: Target) -> List<Text> {
 
   for unnumbered in Set.of(typed.filter_map(parts => parts.unnumbered)) {
     principal = @aliases.principal(unnumbered)
-    if principal == target.name { continue }
+    if principal == own_principal { continue }
     if not (@is_target(principal) or @disputed.has(principal)) { continue }
     (other, own) = (readable.write(unnumbered), readable.write(target.name))
     found.push("{other} is in another row, and no alias links it to {own}.")
@@ -100,6 +102,8 @@ pub fn Evidence.target_marks(self, target: Target) -> List<Text> {
   found
 }
 
+// This finds any unnumbered asteroid by its principal. That's enough, since a catalog form whose
+// designation is linked to another asteroid's number is unreadable.
 fn Evidence.is_target(self, name: Designation) -> Bool {
   at = @targets.partition_point(target => target.name.sequence_key() < name.sequence_key())
   @targets.get(at)?.name == name

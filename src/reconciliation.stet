@@ -66,8 +66,9 @@ pub fn rows(given: [Entry], aliases: Aliases, today: time.Date) -> List<Row> {
   claim every row in result {
     every entry in row.entries {
       if entry.designation() is some(typed) {
-        readable.parse(row.readable) == aliases.principal(typed)
-          and packed.parse(row.packed) == aliases.principal(typed)
+        packed.parse(row.packed) is some(name)
+          and readable.parse(row.readable) == name
+          and aliases.principal(name) == aliases.principal(typed)
       } else {
         row.readable == "?" and row.packed == "?" and row.entries.size == 1 and row.marks.size > 0
       }
@@ -87,10 +88,11 @@ pub fn rows(given: [Entry], aliases: Aliases, today: time.Date) -> List<Row> {
     every entry in row.entries { row.is_asteroid() == (entry.designation() is not none) }
   }
 
-  // An asteroid's entries are in the order typed.
+  // An asteroid's row has all its entries, in the order typed, and the name that they call for.
   claim every row in result {
     if packed.parse(row.packed) is some(name) {
-      row.entries == targets.entries_for(name, given, aliases)
+      row.entries == targets.entries_for(aliases.principal(name), given, aliases)
+        and targets.is_name_for(name, row.entries, aliases)
     }
   }
 
@@ -98,7 +100,9 @@ pub fn rows(given: [Entry], aliases: Aliases, today: time.Date) -> List<Row> {
   claim every later in 0..result.size {
     every earlier in 0..later {
       if packed.parse(result[later].packed) is some(second) {
-        packed.parse(result[earlier].packed) is some(first) and is_before(first, second)
+        packed.parse(result[earlier].packed) is some(first)
+          and is_before(first, second)
+          and aliases.principal(first) != aliases.principal(second)
       }
     }
   }
@@ -127,7 +131,7 @@ pub proof fn comments_stay_with_their_asteroid(
         comments.has(comment) == any entry in given {
           entry.comment() == comment
             and entry.designation() is some(typed)
-            and aliases.principal(typed) == name
+            and aliases.principal(typed) == aliases.principal(name)
         }
       }
     }

@@ -83,8 +83,10 @@ test "a half-month that hasn't begun is marked" {
 
 test "aliases that link two permanent numbers are marked, where they affect a target" {
   known = "434 = 1956 PC\n1956 PC = 00433 = 433"
-  expect marks_for(each("433", "434", "1956 PC", "433\n434"), known)
+  expect marks_for(each("433", "1956 PC", "433\n434"), known)
     == ["The aliases give this target more than one permanent number: also (434)."]
+  expect marks_for(each("434", "1956 PC\n434", "434 (1956 PC)"), known)
+    == ["The aliases give this target more than one permanent number: also (433)."]
   expect marks_for("1", known).is_empty()
 }
 
@@ -170,28 +172,34 @@ test "the rows that are said to share a designation match a model" (
       first_linked.map(first => if joined.has(first) { min(joined[0], joined[1]) } else { first })
   }
 
-  // Each readable entry's row, and any designation that it has beside its number.
+  // What each readable entry stands for, and any designation that it has beside its number.
   var placed = List<(Int, Int?)>(), lines = List<Text>()
   for typed in list {
     match typed {
       :alone(at) => {
         lines.push(pool[at])
-        placed.push((first_linked[at], none))
+        placed.push((at, none))
       }
       :both(number, other) => {
         lines.push("{pool[number]} {pool[other]}")
         is_contradicted = first_linked[other] < 3 and first_linked[other] != first_linked[number]
-        if not is_contradicted { placed.push((first_linked[number], other)) }
+        if not is_contradicted { placed.push((number, other)) }
       }
     }
   }
 
+  numbers = placed.map(each => each.0).filter(at => at < 3)
+  by_row = placed.map(((meant, beside)) => {
+    lowest = numbers.filter(number => first_linked[number] == first_linked[meant]).min()
+    (lowest else first_linked[meant], beside)
+  })
+
   var expected = List<Text>()
-  for (row, beside) in placed.sorted_by(each => each.0) {
+  for (row, beside) in by_row.sorted_by(each => each.0) {
     own = beside else continue
-    is_elsewhere = placed.any(
+    is_elsewhere = by_row.any(
       ((other_row, other)) => other_row != row
-        and [other_row, first_linked[other else other_row]].has(first_linked[own])
+        and [first_linked[other_row], first_linked[other else other_row]].has(first_linked[own])
     )
     mark = "{pool[own]} is in another row, and no alias links it to {pool[row]}."
     if is_elsewhere { _ = expected.push_unique(mark) }

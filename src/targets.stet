@@ -11,7 +11,7 @@ pub fn merge(given: [Entry], aliases: Aliases) -> List<Target> {
   claim every entry in given {
     if entry.designation() is some(typed) {
       any target in result {
-        target.name == aliases.principal(typed) and target.entries.has(entry)
+        aliases.principal(target.name) == aliases.principal(typed) and target.entries.has(entry)
       }
     }
   }
@@ -19,27 +19,65 @@ pub fn merge(given: [Entry], aliases: Aliases) -> List<Target> {
   // No entry is filed under another asteroid.
   claim every target in result {
     every entry in target.entries {
-      entry.designation() is some(typed) and aliases.principal(typed) == target.name
+      entry.designation() is some(typed)
+        and aliases.principal(typed) == aliases.principal(target.name)
     }
   }
 
   // Nothing is made up or repeated: a target has just its own entries, in the order typed.
   claim every target in result {
-    target.entries.size > 0 and target.entries == entries_for(target.name, given, aliases)
+    target.entries.size > 0
+      and target.entries == entries_for(aliases.principal(target.name), given, aliases)
   }
 
-  // The targets are in sequence, and none comes twice.
+  claim every target in result { is_name_for(target.name, target.entries, aliases) }
+
+  // The targets are in sequence, and no asteroid comes twice.
   claim every later in 0..result.size {
-    every earlier in 0..later { is_before(result[earlier].name, result[later].name) }
+    every earlier in 0..later {
+      is_before(result[earlier].name, result[later].name)
+        and aliases.principal(result[earlier].name) != aliases.principal(result[later].name)
+    }
   }
 
   groups = by_principal(given, aliases)
-  names = groups.keys().sorted_by(name => name.sequence_key())
-  names.map(name => Target { name, entries: groups[name] })
+  var merged = groups.map((principal, group) => Target {
+    name: lowest_number(group) else principal,
+    entries: group,
+  })
+
+  merged.sort_by(target => target.name.sequence_key())
+  merged
 }
 
-pub spec fn entries_for(name: Designation, given: [Entry], aliases: Aliases) -> [Entry] {
-  given.filter(entry => entry.designation() is some(typed) and aliases.principal(typed) == name)
+// A target is named by its lowest listed number, or else by the first of its aliases in sequence.
+pub spec fn is_name_for(name: Designation, listed: [Entry], aliases: Aliases) -> Bool {
+  if has_number(listed) { is_lowest_number(name, listed) } else { aliases.principal(name) == name }
+}
+
+spec fn has_number(listed: [Entry]) -> Bool {
+  any entry in listed { entry.designation() is some(:numbered(_)) }
+}
+
+spec fn is_lowest_number(name: Designation, listed: [Entry]) -> Bool {
+  :numbered(lowest) = name else return false
+  if not any entry in listed { entry.designation() == name } { return false }
+  every entry in listed {
+    if entry.designation() is some(:numbered(number)) { lowest <= number }
+  }
+}
+
+fn lowest_number(listed: [Entry]) -> Designation? {
+  claim if result is some(name) { is_lowest_number(name, listed) } else { not has_number(listed) }
+
+  first = listed.filter_map(entry => entry.designation()).min_by(typed => typed.sequence_key())
+  if first is some(:numbered(number)) { :numbered(number) } else { none }
+}
+
+pub spec fn entries_for(principal: Designation, given: [Entry], aliases: Aliases) -> [Entry] {
+  given.filter(
+    entry => entry.designation() is some(typed) and aliases.principal(typed) == principal
+  )
 }
 
 fn by_principal(given: [Entry], aliases: Aliases) -> Map<Designation, List<Entry>> {

@@ -36,11 +36,14 @@ fn lowest_linked_rows(links: [(Typed, Typed)]) -> List<Int> {
 test "merging matches a simple model" (list: List<Typed>, links: List<(Typed, Typed)>) {
   aliases = alias_list.parse(links.map(((a, b)) => "{a.spelling()} = {b.spelling()}").join("\n"))
   lowest = lowest_linked_rows(links)
+  listed_numbers = list.map(typed => Int(typed.row)).filter(row => row < 2)
+  names = lowest.map(first => listed_numbers.filter(row => lowest[row] == first).min() else first)
+
   var expected = List<(Designation?, List<Int>)>()
   for row, (name, _) in spellings {
     var lines = List<Int>()
     for at, typed in list {
-      if lowest[typed.row] == row { lines.push(at + 1) }
+      if names[typed.row] == row { lines.push(at + 1) }
     }
 
     if not lines.is_empty() {

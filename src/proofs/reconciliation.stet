@@ -33,13 +33,15 @@ proof fn no_entry_is_lost_or_repeated(
 
 spec fn has_target(entry: Entry, merged: [Target], aliases: Aliases) -> Bool {
   entry.designation() is some(typed)
-    and any target in merged { target.name == aliases.principal(typed) }
+    and any target in merged { aliases.principal(target.name) == aliases.principal(typed) }
 }
 
 spec fn are_distinct_targets(merged: [Target], given: [Entry], aliases: Aliases) -> Bool {
   every at, target in merged {
-    target.entries == targets.entries_for(target.name, given, aliases)
-      and every earlier in 0..at { merged[earlier].name != target.name }
+    target.entries == targets.entries_for(aliases.principal(target.name), given, aliases)
+      and every earlier in 0..at {
+        aliases.principal(merged[earlier].name) != aliases.principal(target.name)
+      }
   }
 }
 
