@@ -522,6 +522,37 @@ test "a row has its lowest listed number, and its mark has the others in sequenc
   })
 }
 
+test "a stray word doesn't hide a wrong number, and a heading is marked" with scenarios {
+  input = "99924 Apophis tonight\n(99942) APOPHIS\n2876 Steins\n8 January\n(8) JANUARY\n"
+    + "99924 Apophis\n1656 Icarus (1949 MA)\n1949 MA\n4179\n"
+  with_tool(() => {
+    write_file("known", "99942 Apophis (2004 MN4)\n(2867) Šteins\n1566 = 1656\n")
+    expect run_command("reconcile -a known", input) == CommandResult {
+      exit_code: 1,
+      stdout: """
+        TARGET   PACKED   LISTED AS
+        (8)      00008    8 January (line 4), (8) JANUARY (line 5)
+          ! No alias gives the name January to (8).
+        (1656)   01656    1656 Icarus (1949 MA) (line 7)
+          ! The aliases give this target more than one permanent number: also (1566).
+          ! 1949 MA is in another row, and no alias links it to (1656).
+          ! No alias gives the name Icarus to (1656).
+        (2876)   02876    2876 Steins (line 3)
+          ! No alias gives the name Steins to (2876).
+        (4179)   04179    4179 (line 9)
+        (99924)  99924    99924 Apophis tonight (line 1)
+          ! No alias gives the name Apophis tonight to (99924).
+        (99942)  99942    (99942) APOPHIS (line 2)
+        1949 MA  J49M00A  1949 MA (line 8)
+        ?        ?        99924 Apophis (line 6)
+          ! Unreadable: the aliases give that name to (99942).
+
+        """,
+      stderr: "asteroids: 7 targets, 1 duplicate merged, 4 doubtful, 1 unreadable\n",
+    }
+  })
+}
+
 test "a list with no targets prints nothing but its summary" with scenarios {
   with_tool(() => {
     expect run_command("reconcile --to packed", input: "# Clouded out\n\n") == CommandResult {
