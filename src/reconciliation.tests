@@ -208,3 +208,57 @@ test "the rows that are said to share a designation match a model" (
   known = links.map(((a, b)) => "{pool[a]} = {pool[b]}").join("\n")
   expect marks_for(lines.join("\n"), known).filter(mark => mark.contains("another row")) == expected
 }
+
+// Only the first two match each other.
+const names_in_use: [Str; 5] = ["Eros", "EROS", "Eros tonight", "Šteins", "šteins"]
+
+type Name = Int where 0 <= it < 5
+data Named { number: Numbered, name: Name?, has_designation: Bool }
+type FewNamed = List<Named> where it.size <= 8
+
+fn Named.typed(self) -> Text {
+  var text = copy pool[@number]
+  if @name is some(at) { text.add(" {names_in_use[at]}") }
+  if @has_designation { text.add(" (1956 PC)") }
+  text
+}
+
+fn Named.is_called(self, name: Str) -> Bool {
+  @name is some(at) and names_in_use[at].equals_no_case_ascii(name)
+}
+
+// Returns each asteroid's entries, and the marks that follow those on its numbers and designations.
+fn name_marks_by_row(
+  list: [Named],
+  known: [Named],
+  links: FewLinks,
+) -> List<(List<Named>, List<Text>)> {
+  lines = known.map(form => form.typed()) + links.map(((a, b)) => "{pool[a]} = {pool[b]}")
+  found = rows_for(list.map(form => form.typed()).join("\n"), lines.join("\n"))
+  found.filter(row => row.is_asteroid()).map(row => {
+    own = row.entries.filter_map(entry => entry.line_number).map(number => list[number - 1])
+    (own, copy row.marks[row.marks.count(mark => not mark.contains(" name"))..])
+  })
+}
+
+test "where the aliases give a name, just the names that they don't confirm are marked" (
+  list: FewNamed,
+  first: (Numbered, Name),
+  second: Named,
+  links: FewLinks,
+) {
+  known = [Named { number: first.0, name: first.1, has_designation: false }, second]
+  for (own, found) in name_marks_by_row(list, known, links) {
+    var expected = List<Text>()
+    for at, form in own {
+      name = names_in_use[form.name else continue]
+      is_settled =
+        (known[..] + own[..at]).any(other => other.number == form.number and other.is_called(name))
+      if not is_settled {
+        expected.push("No alias gives the name {name} to {pool[form.number]}.")
+      }
+    }
+
+    expect found == expected
+  }
+}
