@@ -1,8 +1,8 @@
 // Words the marks on a target list's likely typing errors.
 import time
 import ./aliases { Aliases }
-import ./catalog
-import ./designation { Designation }
+import ./catalog { Parts }
+import ./designation { Designation, Number }
 import ./entries { Entry }
 import ./readable
 import ./slips { Guess, Slip }
@@ -97,6 +97,20 @@ pub fn Evidence.target_marks(self, target: Target) -> List<Text> {
     if not (@is_target(principal) or @disputed.has(principal)) { continue }
     (other, own) = (readable.write(unnumbered), readable.write(target.name))
     found.push("{other} is in another row, and no alias links it to {own}.")
+  }
+
+  if not @aliases.names.is_empty() { found.append(@unconfirmed_name_marks(typed)) }
+  found
+}
+
+fn Evidence.unconfirmed_name_marks(self, typed: [Parts]) -> List<Text> {
+  var found = List<Text>(), marked = Set<(Text, Number)>()
+  for parts in typed {
+    Parts { meant: :numbered(number), name: some(name), .. } = parts else continue
+    key = (name.lower_ascii(), number)
+    if @aliases.names.gives(name, number) or marked.has(key) { continue }
+    marked.add(key)
+    found.push("No alias gives the name {name} to {readable.write(parts.meant)}.")
   }
 
   found

@@ -59,6 +59,8 @@ pub fn ProperNames.give(edit self, name: Str, number: Number) {
   if not @first_names.has(number) { @first_names[number] = name }
 }
 
+pub fn ProperNames.is_empty(self) -> Bool { @given.is_empty() }
+
 pub fn ProperNames.gives(self, name: Str, number: Number) -> Bool {
   @given.has((name.lower_ascii(), number))
 }
