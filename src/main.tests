@@ -553,6 +553,46 @@ test "a stray word doesn't hide a wrong number, and a heading is marked" with sc
   })
 }
 
+const close_aliases = "101955 Bennu\n361955\n2007 TA418\n2007 TA158\n2004 MN4\n2004 NM4\n100017\n"
+  + "360017\n2008 TA418 = 2008 TA158\n"
+
+test "a full catalog doesn't hide a slip of case" with scenarios {
+  input = "A1955\na1955\nK07Tf8A\n2007 TA158\n2004 MN4\n2004 NM4\na0017\nK08Tf8A\nK08TF8A\n"
+  with_tool(() => {
+    write_file("known", close_aliases)
+    expect run_command("reconcile -a known", input) == CommandResult {
+      exit_code: 1,
+      stdout: """
+        TARGET      PACKED   LISTED AS
+        (101955)    A1955    A1955 (line 1)
+          ! A1955 differs from a1955, on this list, only by the case of a letter.
+        (360017)    a0017    a0017 (line 7)
+        (361955)    a1955    a1955 (line 2)
+          ! a1955 differs from A1955, on this list, only by the case of a letter.
+        2004 MN4    K04M04N  2004 MN4 (line 5)
+        2004 NM4    K04N04M  2004 NM4 (line 6)
+        2007 TA158  K07TF8A  2007 TA158 (line 4)
+        2007 TA418  K07Tf8A  K07Tf8A (line 3)
+          ! K07Tf8A differs from K07TF8A, on this list, only by the case of a letter.
+        2008 TA158  K08TF8A  K08Tf8A (line 8), K08TF8A (line 9)
+
+        """,
+      stderr: "asteroids: 8 targets, 1 duplicate merged, 3 doubtful, 0 unreadable\n",
+    }
+  })
+}
+
+test "readable forms vouch for a pair, and the aliases for each of their names" with scenarios {
+  input = "361955 # R\n101955 Bennu # V\n2867 Steins\n(2867) Šteins # 60 s\n"
+  with_tool(() => {
+    write_file("known", close_aliases + "(2867) Šteins = (2867) Steins\n")
+    expect run_command("reconcile -a known --to packed", input) == CommandResult {
+      stdout: "02867 # 60 s\nA1955 # V\na1955 # R\n",
+      stderr: "asteroids: 3 targets, 1 duplicate merged, 0 doubtful, 0 unreadable\n",
+    }
+  })
+}
+
 test "a list with no targets prints nothing but its summary" with scenarios {
   with_tool(() => {
     expect run_command("reconcile --to packed", input: "# Clouded out\n\n") == CommandResult {
