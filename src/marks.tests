@@ -42,14 +42,14 @@ fn slip_between(a: Str, b: Str) -> Text? {
 // Returns the marks that a readable `text` should get, in no particular order.
 fn near_misses(text: Str, listed: [Designation], known: [Designation]) -> List<Text> {
   typed = forms.parse(text) else panic("not a designation")
-  if known.has(typed) { return [] }
-
   var expected = List<Text>()
   for other in listed + known {
     source = if listed.has(other) { "on this list" } else { "in the aliases" }
     for spelling in spellings(other) {
       slip = slip_between(text, spelling) else continue
       if typed is :numbered(_) and slip == "two swapped characters" { continue }
+      is_case_pair = text.equals_no_case_ascii(spelling) and listed.has(other) and known.has(other)
+      if known.has(typed) and not is_case_pair { continue }
       _ = expected.push_unique("{text} differs from {spelling}, {source}, only by {slip}.")
     }
   }
@@ -130,6 +130,22 @@ test "a list of close neighbors has just the marks that it should" (
   }
 
   expect_just_the_near_misses(list + [all[0]], known)
+}
+
+test "a pair that differs only in case is marked, unless it's typed readably or linked" (
+  meant: Designation,
+  typed_as: (Form, Form),
+) {
+  for one in [Form.packed.write(meant), "~0aBc"] {
+    for other in in_every_case(one).filter(each => each != one) {
+      [a, b] = [one, other].filter_map(text => forms.parse(text)) else continue
+      list = [typed_as.0.write(a), typed_as.1.write(b)]
+      expect_just_the_near_misses(list, [one, other])
+      expect_just_the_near_misses(list, [one])
+      expect_just_the_near_misses(list[..1], [one, other])
+      expect marks_by_row(list, ["{one} = {other}"])[0].all(mark => not mark.contains("differs"))
+    }
+  }
 }
 
 test "every neighbor of a sample of each spelling is marked just if it's a near miss" {
