@@ -1,6 +1,7 @@
 # Notes
 
 ## Open questions
+- Where the aliases mention both of a pair such as `A1955` and `a1955`, is one "in a different row" if it's only listed under an alias? I took it that it isn't, as it's not "on this list". So `a1955` is marked beside `101955` or `Bennu`, but not beside `1999 RQ36`, though that prints as A1955.
 - Should a target that's marked as doubtful go to the telescope? The ticket says that `reconcile --to` names the same asteroids as the table, so it's in the list, and only standard error and the exit code tell of its mark.
 
 ## Rules that must always hold

@@ -65,6 +65,7 @@ A row is named and sorted by the lowest permanent number that one of its entries
 These are marked, and never corrected:
 - An entry that can't be read, with the reason and any likely meanings.
 - A near miss of a designation on either list: the case of its letters, one look-alike (0/O, 0/o, 1/I, 1/l, I/l, I/J, 2/Z, 5/S or 8/B), or two swapped neighbors, unless the swap leaves a valid permanent number. To vouch for a target, put it in the alias list, if need be on a line by itself.
+- Even where the aliases mention both, a packed form that differs only in case from that of a designation listed in another row, as `A1955` and `a1955` do. To vouch for such a pair, type them in readable form.
 - A half-month that hasn't begun.
 - A target that the aliases give more than one permanent number. The mark lists the others, in sequence.
 - A catalog form with a number, whose designation equals or is linked to another row's target, or the designation in a readable catalog form of another row. So `99942 (2004 MN4)` and `99924 (2004 MN4)` are both marked.

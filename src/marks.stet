@@ -4,6 +4,7 @@ import ./aliases { Aliases }
 import ./catalog { Parts }
 import ./designation { Designation, Number }
 import ./entries { Entry }
+import ./packed
 import ./readable
 import ./slips { Guess, Slip }
 import ./targets { Target }
@@ -123,20 +124,30 @@ fn Evidence.is_target(self, name: Designation) -> Bool {
   @targets.get(at)?.name == name
 }
 
-// A slip can turn one valid designation into another. One that the aliases mention is trusted.
+// A slip can turn one valid designation into another. One that the aliases mention is trusted,
+// apart from the case of its packed form.
 fn Evidence.near_miss_marks(self, text: Str, typed: Designation) -> List<Text> {
-  if @aliases.mentions(typed) { return [] }
+  is_known = @aliases.mentions(typed)
+  if is_known and packed.parse(text) is none { return [] }
 
   var found = List<Text>()
   for slip in Slip.all {
     if not is_suspicious(slip, typed) { continue }
+    if is_known and slip is not :wrong_case | :wrong_cases { continue }
     for guess in slip.undo(text).filter(each => @supports(each)) {
+      if is_known and not @is_known_in_another_row(guess.designation, typed) { continue }
       source = if @listed.has(guess.designation) { "on this list" } else { "in the aliases" }
       found.push("{text} differs from {guess.text}, {source}, only by {slip.description}.")
     }
   }
 
   found
+}
+
+fn Evidence.is_known_in_another_row(self, other: Designation, own: Designation) -> Bool {
+  @listed.has(other)
+    and @aliases.mentions(other)
+    and @aliases.principal(other) != @aliases.principal(own)
 }
 
 // Pairs such as (12) and (21), or 2007 TA1 and 2007 TA11, are too common to be worth a mark.

@@ -71,7 +71,16 @@ test "a near miss of a known designation is marked once" {
 
 test "ordinary neighbors, and designations that the aliases mention, aren't marked" {
   expect marks_for("12\n21\n2007 TA1\n2007 TB1\n2007 TA2\n2007 TA11\n2007 TT").is_empty()
-  expect marks_for("A0345\na0345", "100345\n360345").is_empty()
+  expect marks_for("B0345\n80345", "110345\n80345").is_empty()
+}
+
+test "the aliases don't vouch for a packed form's case, if its other case is listed too" {
+  known = "100345 Abc (1999 RQ36)\n360345"
+  mark = "a0345 differs from A0345, on this list, only by the case of a letter."
+  expect marks_for("A0345\na0345", known)
+    == ["A0345 differs from a0345, on this list, only by the case of a letter.", mark]
+  expect marks_for("a0345\n" + each("100345", "(100345) Abc", "Abc"), known) == [mark]
+  expect marks_for("a0345\n1999 RQ36", known).is_empty()
 }
 
 test "a half-month that hasn't begun is marked" {
