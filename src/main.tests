@@ -593,6 +593,32 @@ test "readable forms vouch for a pair, and the aliases for each of their names" 
   })
 }
 
+test "names that disagree are marked, where the aliases give none" with scenarios {
+  input = "99942 Apophis # a\n(99924) APOPHIS\n99942 Bennu # b\n433 Eros\n(433) EROS\n8 January\n"
+    + "Eros\n(99942) apophis\n"
+  command = each("reconcile", "reconcile -a known")
+  with_tool(() => {
+    write_file("known", "99942 (2004 MN4)\n")
+    expect run_command(command, input) == CommandResult {
+      exit_code: 1,
+      stdout: """
+        TARGET   PACKED  LISTED AS
+        (8)      00008   8 January (line 6)
+        (433)    00433   433 Eros (line 4), (433) EROS (line 5)
+        (99924)  99924   (99924) APOPHIS (line 2)
+          ! APOPHIS is also the name in another row.
+        (99942)  99942   99942 Apophis (line 1), 99942 Bennu (line 3), (99942) apophis (line 8)
+          ! Apophis is also the name in another row.
+          ! This target is listed under more than one name.
+        ?        ?       Eros (line 7)
+          ! Unreadable: no alias gives that name.
+
+        """,
+      stderr: "asteroids: 4 targets, 3 duplicates merged, 2 doubtful, 1 unreadable\n",
+    }
+  })
+}
+
 test "a list with no targets prints nothing but its summary" with scenarios {
   with_tool(() => {
     expect run_command("reconcile --to packed", input: "# Clouded out\n\n") == CommandResult {
