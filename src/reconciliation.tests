@@ -271,3 +271,27 @@ test "where the aliases give a name, just the names that they don't confirm are 
     expect found == expected
   }
 }
+
+test "where the aliases give no name, just the names that disagree are marked" (
+  list: FewNamed,
+  links: FewLinks,
+) {
+  all = name_marks_by_row(list, [], links)
+  for (own, found) in all {
+    var expected = List<Text>(), name_count = 0
+    for at, form in own {
+      name = names_in_use[form.name else continue]
+      if own[..at].any(earlier => earlier.is_called(name)) { continue }
+      name_count += 1
+      if all.count(row => row.0.any(other => other.is_called(name))) > 1 {
+        expected.push("{name} is also the name in another row.")
+      }
+    }
+
+    if name_count > 1 {
+      expected.push("This target is listed under more than one name.")
+    }
+
+    expect found == expected
+  }
+}
