@@ -29,7 +29,7 @@
 - A name by itself refuses an alias list with the reason that any other such text gets, and never with "no alias gives that name".
 - Near misses and half-months go by the part that a catalog form stands for, so `2092 YR4` and `(2092 YR4)` share one mark. Only that part counts as "on this list", as does the number that a name stands for.
 - A catalog form with a number is marked if its designation equals or is linked to another row's target, or the designation in a readable catalog form of another row: once for each such designation, in the order typed, after the row's marks for numbers, half-months and near misses. The two rows don't merge.
-- Marks on names follow a row's other marks, in the order typed. "No alias gives the name" comes once in a row for each name and number, spelled as that pair was first typed there, and quotes the form's own number even if the row has another.
+- Marks on names follow a row's other marks, in the order typed. "No alias gives the name" comes once in a row for each name and number, spelled as that pair was first typed there, and quotes the form's own number even if the row has another. "Is also the name in another row" quotes no number, and so comes once in a row for each name, as first typed there.
 - A year before 1925 is written with an A, as in A904 OA. `1904 OA` belongs to an older scheme, and is unreadable.
 - A readable designation needs exactly one space, so `2007TA418` is marked and not merged.
 - Bare digits are a permanent number, even `2007`. Five digits count as packed, so `convert 12345` prints `(12345)`.

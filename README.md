@@ -70,6 +70,7 @@ These are marked, and never corrected:
 - A target that the aliases give more than one permanent number. The mark lists the others, in sequence.
 - A catalog form with a number, whose designation equals or is linked to another row's target, or the designation in a readable catalog form of another row. So `99942 (2004 MN4)` and `99924 (2004 MN4)` are both marked.
 - Where the aliases give any name at all, a readable catalog form whose name they don't give to its number, such as `99924 Apophis tonight` or `8 January`.
+- Where there's no alias list, or it gives no names, a name that the readable catalog forms of two rows share, and then a row whose forms have more than one name.
 
 Near misses and half-months go by the part that a catalog form stands for, as if that were typed alone. A name by itself has no near misses.
 

@@ -10,11 +10,13 @@ import ./slips { Guess, Slip }
 import ./targets { Target }
 
 // What an entry is judged against. `targets` are in sequence. `disputed` has the principal of each
-// designation that catalog forms give to more than one of them.
+// designation that catalog forms give to more than one of them. `shared_names` has each such name,
+// in lower case, and is none if the aliases give names, since they're then the judge.
 pub type Evidence {
   listed: Set<Designation>,
   targets: [Target],
   disputed: Set<Designation>,
+  shared_names: Set<Text>?,
   aliases: read Aliases,
   other_numbers: Map<Designation, List<Designation>>,
   today: time.Date,
@@ -29,26 +31,30 @@ pub fn Evidence.new(
   Evidence {
     listed: Set.of(given.filter_map(entry => entry.designation())),
     targets,
-    disputed: disputed_principals(targets, aliases),
+    disputed: in_several(targets, parts => aliases.principal(try parts.unnumbered)),
+    shared_names: if aliases.names.is_empty() {
+      in_several(targets, parts => parts.name?.lower_ascii())
+    } else {
+      none
+    },
     aliases,
     other_numbers: aliases.other_numbers(),
     today,
   }
 }
 
-fn disputed_principals(targets: [Target], aliases: Aliases) -> Set<Designation> {
-  var first_owners = Map<Designation, Designation>(), disputed = Set<Designation>()
+// Returns the keys that the catalog forms of more than one target have.
+fn in_several<K: Key + Copy>(targets: [Target], key_of: fn(Parts) -> K?) -> Set<K> {
+  var first_owners = Map<K, Designation>(), found = Set<K>()
   for target in targets {
     for entry in target.entries {
-      unnumbered = catalog.parse(entry.text)?.unnumbered else continue
-      principal = aliases.principal(unnumbered)
-      if first_owners.get_or_insert(principal, target.name) != target.name {
-        disputed.add(principal)
-      }
+      parts = catalog.parse(entry.text) else continue
+      key = key_of(parts) else continue
+      if first_owners.get_or_insert(key, target.name) != target.name { found.add(key) }
     }
   }
 
-  disputed
+  found
 }
 
 fn Evidence.supports(self, guess: Guess) -> Bool {
@@ -100,7 +106,28 @@ pub fn Evidence.target_marks(self, target: Target) -> List<Text> {
     found.push("{other} is in another row, and no alias links it to {own}.")
   }
 
-  if not @aliases.names.is_empty() { found.append(@unconfirmed_name_marks(typed)) }
+  found.append(match @shared_names {
+    some(shared_names) => disagreeing_name_marks(typed, shared_names)
+    none => @unconfirmed_name_marks(typed)
+  })
+
+  found
+}
+
+fn disagreeing_name_marks(typed: [Parts], shared_names: Set<Text>) -> List<Text> {
+  var found = List<Text>(), seen = Set<Text>()
+  for parts in typed {
+    name = parts.name else continue
+    key = name.lower_ascii()
+    if seen.has(key) { continue }
+    if shared_names.has(key) { found.push("{name} is also the name in another row.") }
+    seen.add(key)
+  }
+
+  if seen.size > 1 {
+    found.push("This target is listed under more than one name.")
+  }
+
   found
 }
 
