@@ -619,6 +619,32 @@ test "names that disagree are marked, where the aliases give none" with scenario
   })
 }
 
+test "a TARGET whose half-month hasn't begun is marked, once" with scenarios {
+  with_tool(() => {
+    write_file(
+      "known",
+      "6344 P-L = 2070 RR9\n2040 P-L = 2092 YR4\n433 = 2091 AA\n2081 AB = 2080 DC\n",
+    )
+    expect run_command("reconcile -a known", input: "6344 P-L\nPLS2040\nK92Y04R\n433\n2081 AB\n")
+      == CommandResult {
+        exit_code: 1,
+        stdout: """
+          TARGET    PACKED   LISTED AS
+          (433)     00433    433 (line 4)
+          2070 RR9  K70R09R  6344 P-L (line 1)
+            ! 2070 RR9 is from a half-month that doesn't begin until 2070-09-01.
+          2080 DC   K80D00C  2081 AB (line 5)
+            ! 2081 AB is from a half-month that doesn't begin until 2081-01-01.
+            ! 2080 DC is from a half-month that doesn't begin until 2080-02-16.
+          2092 YR4  K92Y04R  PLS2040 (line 2), K92Y04R (line 3)
+            ! K92Y04R is from a half-month that doesn't begin until 2092-12-16.
+
+          """,
+        stderr: "asteroids: 4 targets, 1 duplicate merged, 3 doubtful, 0 unreadable\n",
+      }
+  })
+}
+
 test "a list with no targets prints nothing but its summary" with scenarios {
   with_tool(() => {
     expect run_command("reconcile --to packed", input: "# Clouded out\n\n") == CommandResult {
