@@ -181,6 +181,19 @@ test "a half-month is marked until the day that it begins" (p: Provisional, form
     == [["{typed} is from a half-month that doesn't begin until {first}."]]
 }
 
+test "a TARGET from an alias has the half-month mark that it would have if typed" (
+  p: Provisional,
+  form: Form,
+) {
+  target = Form.readable.write(:provisional(p))
+  typed = form.write(:provisional(p))
+  known: List<Text> = ["6344 P-L = {typed}"]
+  today = p.dates().0.plus_days(each(-1, 0)) else panic("no such date")
+
+  expect marks_by_row(["6344 P-L"], known, today) == marks_by_row([target], [], today)
+  expect marks_by_row(["6344 P-L", typed], known, today) == marks_by_row([typed], [], today)
+}
+
 test "an unreadable near miss is marked with what it's near" (meant: Designation) {
   for spelling in spellings(meant) {
     for typed in variants(spelling) {

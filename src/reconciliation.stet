@@ -83,6 +83,13 @@ pub fn rows(given: [Entry], aliases: Aliases, today: time.Date) -> List<Row> {
     }
   }
 
+  // A TARGET whose half-month hasn't begun is always marked, wherever it came from.
+  claim every row in result {
+    if readable.parse(row.readable) is some(:provisional(p)) and p.dates().0 > today {
+      row.marks.size > 0
+    }
+  }
+
   claim every row in result { is_plain(row.readable) and is_plain(row.packed) }
   claim every row in result {
     every entry in row.entries { row.is_asteroid() == (entry.designation() is not none) }
