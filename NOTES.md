@@ -19,6 +19,7 @@
 12. The printed list names the same asteroids as the table, in the same order.
 13. A comment beside a target stays with that asteroid, and never moves to another.
 14. If I list an asteroid by a permanent number, it's printed under a number that I listed.
+15. A TARGET whose half-month hasn't begun is always marked.
 
 ## Other rules that a user would notice
 - Only what can be packed is read: numbers from 1 to 15,396,335, years from 1800 to 2099, and survey numbers from 1000 to 9999. Cycle counts end at 619, or for 2000 to 2061 at order letter L of cycle 591,673. Comets and satellites aren't read.
@@ -50,6 +51,7 @@
 - A near miss goes by the spelling that was typed. Beside `2007 TA418`, `K07TF8A` is marked, but its readable form `2007 TA158` isn't.
 - Where one of the guesses for an unreadable target is on either list, the guesses that aren't are left out. A near miss of a designation on either list is always among them.
 - With no guess on either list, only the mildest repairs are offered. So `_qc0aem` gets just `_qC0aem`, though its other letters may have lost their case too.
+- A TARGET's half-month mark quotes its readable form, and comes last. It's left out if one of the row's entries has that mark for the same designation.
 - Whether a half-month has begun goes by today's date in UTC.
 - `reconcile` prints its summary on standard error.
 - An unreadable entry names no asteroid, so neither it nor its comment is in the list that `reconcile --to` prints. So that no target or mark is lost (rules 5 and 6), the table's marked and unreadable rows go to standard error, before the summary.

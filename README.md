@@ -66,7 +66,7 @@ These are marked, and never corrected:
 - An entry that can't be read, with the reason and any likely meanings.
 - A near miss of a designation on either list: the case of its letters, one look-alike (0/O, 0/o, 1/I, 1/l, I/l, I/J, 2/Z, 5/S or 8/B), or two swapped neighbors, unless the swap leaves a valid permanent number. To vouch for a target, put it in the alias list, if need be on a line by itself.
 - Even where the aliases mention both, a packed form that differs only in case from that of a designation listed in another row, as `A1955` and `a1955` do. To vouch for such a pair, type them in readable form.
-- A half-month that hasn't begun.
+- A half-month that hasn't begun, in an entry or in a TARGET that came from the aliases.
 - A target that the aliases give more than one permanent number. The mark lists the others, in sequence.
 - A catalog form with a number, whose designation equals or is linked to another row's target, or the designation in a readable catalog form of another row. So `99942 (2004 MN4)` and `99924 (2004 MN4)` are both marked.
 - Where the aliases give any name at all, a readable catalog form whose name they don't give to its number, such as `99924 Apophis tonight` or `8 January`.
@@ -154,6 +154,7 @@ The commands
 - `sort` has one line for each entry, in sequence, with ties in the order typed and unreadable entries last. A line of printable ASCII is printed exactly as typed, apart from the spaces around it.
 - `reconcile` puts each entry in exactly one row. Two entries share a row exactly when the designations that they stand for are equal, or a chain of alias lines joins them.
 - Its rows are in sequence, and no target comes twice. A row's TARGET and PACKED are the same designation: the lowest permanent number that one of its entries stands for, or else the first in sequence of its aliases. So an asteroid that you list by a number is printed under a number that you listed. An unreadable entry comes last, alone, marked and with no name.
+- A row whose TARGET is from a half-month that hasn't begun always has a mark. What the mark says is only tested.
 - `reconcile --to` has one line for each row that names an asteroid, in the same order, and no other line. It's that row's PACKED or TARGET, as you asked, and then any comments, after ` # ` and joined by `; `.
 - An asteroid has a comment exactly when it isn't empty and was typed beside one of that asteroid's entries. Each comes once, in the order typed. If they're all printable ASCII, they're printed exactly.
 - Printing a command's answer gives exit code 0 or 1 only if all of its standard output was written. The code is then 1 exactly when an entry was unreadable or a row was marked.

@@ -49,6 +49,10 @@ pub fn Provisional.place(self) -> Int { @cycle * letters_per_cycle + letter_inde
 
 // Returns the first and last days of the half-month.
 pub fn Provisional.dates(self) -> (time.Date, time.Date) {
+  claim result.0.year == @year and result.0.day is 1 | 16
+  claim @half_month
+    == (if result.0.day == 1 { "ACEGJLNPRTVX" } else { "BDFHKMOQSUWY" })[result.0.month - 1]
+
   index = letter_index(@half_month)
   month = index / 2 + 1
   (first, last) = if index % 2 == 0 { (1, 15) } else { (16, time.days_in_month(@year, month)) }

@@ -19,7 +19,7 @@ pub type Evidence {
   shared_names: Set<Text>?,
   aliases: read Aliases,
   other_numbers: Map<Designation, List<Designation>>,
-  today: time.Date,
+  pub readonly today: time.Date,
 }
 
 pub fn Evidence.new(
@@ -76,6 +76,8 @@ pub fn Evidence.unreadable_mark(self, entry: Entry) -> Text {
 }
 
 pub fn Evidence.target_marks(self, target: Target) -> List<Text> {
+  claim if target.name is :provisional(p) and p.dates().0 > @today { result.size > 0 }
+
   var found = List<Text>()
   own_principal = @aliases.principal(target.name)
   if @other_numbers.get(own_principal) is some(numbers) {
@@ -86,13 +88,16 @@ pub fn Evidence.target_marks(self, target: Target) -> List<Text> {
 
   // This leaves out a name by itself, which has no near misses.
   typed = target.entries.filter_map(entry => catalog.parse(entry.text))
-  var spellings = Set<Text>()
+  var spellings = Set<Text>(), target_has_future_mark = false
   for parts in typed {
+    invariant if target_has_future_mark { found.size > 0 }
+
     if spellings.has(parts.spelling) { continue }
     spellings.add(parts.spelling)
 
-    if parts.meant is :provisional(p) and p.dates().0 > @today {
-      found.push("{parts.spelling} is from a half-month that doesn't begin until {p.dates().0}.")
+    if @future_mark(parts.spelling, parts.meant) is some(mark) {
+      found.push(mark)
+      if parts.meant == target.name { target_has_future_mark = true }
     }
 
     found.append(@near_miss_marks(parts.spelling, parts.meant))
@@ -111,7 +116,20 @@ pub fn Evidence.target_marks(self, target: Target) -> List<Text> {
     none => @unconfirmed_name_marks(typed)
   })
 
+  // The aliases may have named the target by a designation that wasn't typed.
+  if not target_has_future_mark
+      and @future_mark(readable.write(target.name), target.name) is some(mark) {
+    found.push(mark)
+  }
+
   found
+}
+
+fn Evidence.future_mark(self, text: Str, meant: Designation) -> Text? {
+  :provisional(p) = meant else return none
+  first_day = p.dates().0
+  if first_day <= @today { return none }
+  "{text} is from a half-month that doesn't begin until {first_day}."
 }
 
 fn disagreeing_name_marks(typed: [Parts], shared_names: Set<Text>) -> List<Text> {

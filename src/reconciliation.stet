@@ -150,6 +150,7 @@ fn target_row(target: Target, evidence: Evidence) -> Row {
     and packed.parse(result.packed) == target.name
   claim result.entries == target.entries
   claim is_plain(result.readable) and is_plain(result.packed)
+  claim if target.name is :provisional(p) and p.dates().0 > evidence.today { result.marks.size > 0 }
 
   proof readable.reading_undoes_writing(target.name)
   proof packed.unpacking_undoes_packing(target.name)
