@@ -41,13 +41,11 @@ pub fn merge(given: [Entry], aliases: Aliases) -> List<Target> {
   }
 
   groups = by_principal(given, aliases)
-  var merged = groups.map((principal, group) => Target {
-    name: lowest_number(group) else principal,
-    entries: group,
-  })
+  names = groups.map((principal, group) => (lowest_number(group) else principal, principal))
 
-  merged.sort_by(target => target.name.sequence_key())
-  merged
+  // Copying the entries after the sort lays them out in memory in the order that they're read.
+  sorted = names.sorted_by(((name, _)) => name.sequence_key())
+  sorted.map(((name, principal)) => Target { name, entries: groups[principal] })
 }
 
 // A target is named by its lowest listed number, or else by the first of its aliases in sequence.
