@@ -2,11 +2,17 @@
 """Runs catalog-sized lists through `reconcile --to` in the built program, $PROGRAM."""
 import os
 import random
+import string
 import subprocess
+from itertools import product
 
 
-def reconcile(lines, exit_code):
+def reconcile(lines, exit_code, aliases=()):
     command = [os.environ["PROGRAM"], "reconcile", "--to", "readable"]
+    if aliases:
+        with open("queue_aliases", "w") as file:
+            file.write("\n".join(aliases))
+        command += ["--aliases", "queue_aliases"]
     done = subprocess.run(command, input="\n".join(lines), capture_output=True, encoding="utf-8")
     assert done.returncode == exit_code, (done.returncode, done.stderr[:500])
     return done.stdout.splitlines(), done.stderr.splitlines()
@@ -26,3 +32,20 @@ assert queue == [f"({number})" for number in numbers]
 assert [line for line in messages if line.startswith("  ! ")] == [
     f"  ! 2004 MN4 is in another row, and no alias links it to ({number})." for number in numbers
 ]
+
+# Each number has a name of its own, and the first is also listed under all the others.
+names = ["A" + "".join(letters) for letters in product(string.ascii_lowercase, repeat=4)]
+named = [f"({each}) {name}" for number, name in zip(numbers, names) for each in (number, 1)]
+for aliases, mark, count in [
+    ([], "is also the name", len(named) - 2),
+    (["(500000) Zz"], "No alias gives the name", len(set(named))),
+]:
+    queue, messages = reconcile(named, exit_code=1, aliases=aliases)
+    assert queue == [f"({number})" for number in numbers]
+    assert sum(mark in line for line in messages) == count
+
+# One chain links every number, and only the last is listed.
+chain = [f"{number - 1} = {number}" for number in numbers[1:]]
+queue, messages = reconcile([str(numbers[-1])], exit_code=1, aliases=chain)
+assert queue == [f"({numbers[-1]})"]
+assert messages[-2].endswith(f"also {', '.join(f'({number})' for number in numbers[:-1])}.")
