@@ -2,7 +2,7 @@
 
 ## Open questions
 - Where the aliases mention both of a pair such as `A1955` and `a1955`, is one "in a different row" if it's only listed under an alias? I took it that it isn't, as it's not "on this list". So `a1955` is marked beside `101955` or `Bennu`, but not beside `1999 RQ36`, though that prints as A1955.
-- Should a target that's marked as doubtful go to the telescope? The ticket says that `reconcile --to` names the same asteroids as the table, so it's in the list, and only standard error and the exit code tell of its mark.
+- If one row has a name under two linked numbers, in two cases, which spelling is "first typed"? I went by the name and number together, so `1566 Icarus` and `(1656) ICARUS` are each quoted as typed in "No alias gives the name".
 
 ## Rules that must always hold
 1. Converting a designation never changes which asteroid it names, and converting it back gives what I started with.
@@ -20,6 +20,8 @@
 13. A comment beside a target stays with that asteroid, and never moves to another.
 14. If I list an asteroid by a permanent number, it's printed under a number that I listed.
 15. A TARGET whose half-month hasn't begun is always marked.
+16. A mark never merges, splits, drops or corrects a target.
+17. A doubtful target stays in the `--to` list. Leaving it out would lose a good 2024 YR4 beside a mistyped 2042 YR4.
 
 ## Other rules that a user would notice
 - Only what can be packed is read: numbers from 1 to 15,396,335, years from 1800 to 2099, and survey numbers from 1000 to 9999. Cycle counts end at 619, or for 2000 to 2061 at order letter L of cycle 591,673. Comets and satellites aren't read.

@@ -60,7 +60,7 @@ When you do mean two asteroids, write `'2019 OK' 433`, `2019 OK '(433)'` or `020
       ! Unreadable: the half-month and order letters skip I. Did you mean 1998 SJ?
     asteroids: 5 targets, 2 duplicates merged, 1 doubtful, 1 unreadable
 
-A row is named and sorted by the lowest permanent number that one of its entries stands for. If none stands for one, it goes by the first of its aliases in sequence. An unnumbered TARGET may not be the Minor Planet Center's principal designation.
+A row is named and sorted by the lowest permanent number that one of its entries stands for. If none stands for one, it goes by the first of its aliases in sequence.
 
 These are marked, and never corrected:
 - An entry that can't be read, with the reason and any likely meanings.
@@ -125,6 +125,15 @@ In every command, a target is unreadable for the first of these reasons that app
 
 Where several would do, the reason quotes the lowest number, or the name listed first.
 
+## Limits
+
+- Without names in the aliases, a heading such as `8 January` is a target, so headings need `#`. With names, such a heading is marked or unreadable.
+- Only `reconcile` marks, and converting first hides slips of case.
+- A list that's empty, or cut short at a valid designation, isn't an error.
+- An unnumbered TARGET may not be the Minor Planet Center's principal designation.
+- Comments should be UTF-8. Other bytes become U+FFFD, with no warning.
+- The [figures for memory](#whats-checked-at-run-time) are for short lines.
+
 ## What's proved
 
 Here a plain designation is one in readable or packed form, as opposed to a catalog form or a name.
@@ -156,6 +165,7 @@ The commands
 - Its rows are in sequence, and no target comes twice. A row's TARGET and PACKED are the same designation: the lowest permanent number that one of its entries stands for, or else the first in sequence of its aliases. So an asteroid that you list by a number is printed under a number that you listed. An unreadable entry comes last, alone, marked and with no name.
 - A row whose TARGET is from a half-month that hasn't begun always has a mark. What the mark says is only tested.
 - `reconcile --to` has one line for each row that names an asteroid, in the same order, and no other line. It's that row's PACKED or TARGET, as you asked, and then any comments, after ` # ` and joined by `; `.
+- All that holds whatever marks a row has, so a mark never merges, splits, drops or corrects a target.
 - An asteroid has a comment exactly when it isn't empty and was typed beside one of that asteroid's entries. Each comes once, in the order typed. If they're all printable ASCII, they're printed exactly.
 - Printing a command's answer gives exit code 0 or 1 only if all of its standard output was written. The code is then 1 exactly when an entry was unreadable or a row was marked.
 
@@ -169,7 +179,7 @@ The commands
 ## What's only tested
 
 - That the two forms are the Minor Planet Center's: by examples, and against 1.1 million forms made another way.
-- Which valid targets are marked. Drawn lists are compared with a model, which checks that each near miss is marked and that nothing else is, for every look-alike pair and both forms. Half-months that haven't begun, and a second permanent number, are tested on drawn input too. "Is in another row" is compared with a model too, and the other marks on catalog forms are tested by examples.
+- Which valid targets are marked. Drawn lists are compared with a model, which checks that each near miss is marked and that nothing else is, for every look-alike pair and both forms. Half-months that haven't begun, and a second permanent number, are tested on drawn input too. "Is in another row" and the three marks on names are compared with models too, and the other marks on catalog forms are tested by examples.
 - Which of the five reasons above a target gets, and what it quotes, against a model on drawn alias lists.
 - The reasons and suggestions for unreadable entries, the joining of any other mistyped designation that the shell split, the explanations, and the other exit codes.
 
@@ -177,4 +187,4 @@ The commands
 
 Some indexes and arithmetic are, and so is the rule that only an unreadable entry is asked for its reason. A failed check stops the program.
 
-Lists are held in memory: reconciling a million targets takes a few seconds and up to about 1 GB, or 1.2 to 1.6 GB if they're all marked. Loading a catalog of 900,000 lines as aliases takes about 3 seconds and 700 MB.
+Lists are held in memory: reconciling a million targets takes a few seconds and up to about 1 GB, or 1.1 to 1.6 GB if they're all marked. Loading a catalog of 900,000 lines as aliases takes about 3 seconds and 700 MB.
