@@ -129,6 +129,7 @@ Where several would do, the reason quotes the lowest number, or the name listed 
 
 - Without names in the aliases, a heading such as `8 January` is a target, so headings need `#`. With names, such a heading is marked or unreadable.
 - Only `reconcile` marks, and converting first hides slips of case.
+- Where the aliases mention both `A1955` and `a1955`, the second isn't marked beside just `1999 RQ36`, though that's an alias of the first and prints as A1955.
 - A list that's empty, or cut short at a valid designation, isn't an error.
 - An unnumbered TARGET may not be the Minor Planet Center's principal designation.
 - Comments should be UTF-8. Other bytes become U+FFFD, with no warning.
