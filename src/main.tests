@@ -22,6 +22,30 @@ test "convert brings a mixed list to one form" with scenarios {
   })
 }
 
+test "convert reads up to the edge of each packed range, and no further" with scenarios {
+  input = "99999\n100000\n619999\n620000\n15396335\n15396336\nA800 AA\nA924 YZ\n1924 YZ\n1925 AA\n"
+    + "2099 YZ619\n2062 AA620\n2061 YL591673\n2061 YM591673\nK07Tf8A\n"
+  with_tool(() => {
+    done = run_command("convert --to packed", input)
+    expect done.stdout
+      == "99999\nA0000\nz9999\n~0000\n~zzzz\n?\nI00A00A\nJ24Y00Z\n?\nJ25A00A\n"
+        + "K99Yz9Z\n?\n_zYzzzz\n?\nK07Tf8A\n"
+    expect done.exit_code == 1 and done.stderr.contains("15,396,335")
+  })
+}
+
+test "convert's guesses don't go by the aliases" with scenarios {
+  with_tool(() => {
+    write_file("known", "433\n2007 TA418\n")
+    expect run_command("convert -a known k07tf8a") == CommandResult {
+      exit_code: 1,
+      stdout: "?\n",
+      stderr: "asteroids: can't read \"k07tf8a\": the century is a capital I, J or K. "
+        + "Did you mean K07TF8A or K07Tf8A?\n",
+    }
+  })
+}
+
 test "convert keeps the place of what it can't read, and shows it safely" with scenarios {
   with_tool(() => {
     expect run_command("convert", input: concat(["1\n\u{1b}[31m", [0xff], "\n2\n"]))
@@ -80,6 +104,38 @@ test "the reason for a mistyped packed number agrees with its suggestion" with s
   })
 }
 
+test "explain takes each kind of designation, in either form" with scenarios {
+  with_tool(() => {
+    expect run_command("explain 'A898 PA' _QC0000 '~000z' T2S1010") == CommandResult {
+      stdout: """
+        A898 PA is a provisional designation, packed as I98P00A
+          I98  year 1898 (I is 18)
+          P    half-month: August 1-15
+          00   0 trips through the alphabet
+          A    order letter 1 of 25 (I is skipped)
+          It's number 1 in its half-month: 0 x 25 + 1.
+
+        2026 CA620 is a provisional designation, packed as _QC0000
+          _     the extended form, which starts at number 15,501 in a half-month
+          Q     year 2026 (Q is 26)
+          C     half-month: February 1-15
+          0000  add 0, in base 62 (0-9, A-Z, a-z)
+                which makes 620 trips through the alphabet, and order letter 1 of 25 (I is skipped)
+          It's number 15,501 in its half-month: 620 x 25 + 1.
+
+        (620061) is a permanent number, packed as ~000z
+          ~     start at 620,000
+          000z  add 61, in base 62 (0-9, A-Z, a-z)
+
+        1010 T-2 is a survey designation, packed as T2S1010
+          T2S   the second Trojan survey, of 1973
+          1010  its object 1010
+
+        """,
+    }
+  })
+}
+
 test "explain separates its answers, and goes on past what it can't read" with scenarios {
   with_tool(() => {
     (first, second) = (run_command("explain 433"), run_command("explain", input: "K07Tf8A"))
@@ -123,6 +179,18 @@ test "sort keeps duplicates, and puts unreadable lines last" with scenarios {
   })
 }
 
+test "sort ignores two byte order marks, and keeps an unreadable line's comment" with scenarios {
+  input = "\u{feff}\u{feff}1000 T-1\n1998 SI # faint\n9999 P-L\n_7T0000\n2007 TZ619\nK07T01A\n"
+    + "2007 TJ\n2007 TA1\n2007 TH\n0433\n~0000\n"
+  with_tool(() => {
+    sorted = run_command("sort", input)
+    expect sorted.stdout
+      == "~0000\n2007 TH\n2007 TJ\nK07T01A\n2007 TA1\n2007 TZ619\n_7T0000\n9999 P-L\n1000 T-1\n"
+        + "1998 SI # faint\n0433\n"
+    expect sorted.exit_code == 1
+  })
+}
+
 test "reconcile merges equal and linked targets" with scenarios {
   with_tool(() => {
     write_file("tonight", "K07Tf8A\n1956 PC\n2007 TZ3\n2007 TA418\nA898 PA\n\nK07Tf8A\n")
@@ -161,6 +229,39 @@ test "reconcile marks likely typing errors, and exits with 1" with scenarios {
           """,
         stderr: "asteroids: 3 targets, 0 duplicates merged, 2 doubtful, 1 unreadable\n",
       }
+  })
+}
+
+test "reconcile marks near misses of the aliases, and guesses by them" with scenarios {
+  with_tool(() => {
+    write_file("known", "433\n2007 TA418\n")
+    expect run_command("reconcile -a known", input: "O0433\n2007 AT418\n12\n21\nk07tf8a\n")
+      == CommandResult {
+        exit_code: 1,
+        stdout: """
+          TARGET      PACKED   LISTED AS
+          (12)        00012    12 (line 3)
+          (21)        00021    21 (line 4)
+          (240433)    O0433    O0433 (line 1)
+            ! O0433 differs from 00433, in the aliases, only by a look-alike character.
+          2007 AT418  K07Af8T  2007 AT418 (line 2)
+            ! 2007 AT418 differs from 2007 TA418, in the aliases, only by two swapped characters.
+          ?           ?        k07tf8a (line 5)
+            ! Unreadable: the century is a capital I, J or K. Did you mean K07Tf8A?
+
+          """,
+        stderr: "asteroids: 4 targets, 0 duplicates merged, 2 doubtful, 1 unreadable\n",
+      }
+  })
+}
+
+test "either list may begin with two byte order marks, but not with three" with scenarios {
+  count = each(1, 2, 3)
+  list = "\u{feff}".repeat(count) + "433\n"
+  with_tool(() => {
+    write_file("known", list)
+    expect run_command("convert", input: list).stdout == if count < 3 { "00433\n" } else { "?\n" }
+    expect run_command("convert -a known 433").exit_code == if count < 3 { 0 } else { 2 }
   })
 }
 
@@ -642,6 +743,59 @@ test "a TARGET whose half-month hasn't begun is marked, once" with scenarios {
           """,
         stderr: "asteroids: 4 targets, 1 duplicate merged, 3 doubtful, 0 unreadable\n",
       }
+  })
+}
+
+test "a name is spelled as it was first typed with each number" with scenarios {
+  input = "a1955\n1999 RQ36\n1566 Icarus\n(1656) ICARUS\n"
+  with_tool(() => {
+    write_file("known", "101955 Bennu (1999 RQ36)\n361955\n1566 = 1656\n")
+    expect run_command("reconcile -a known", input) == CommandResult {
+      exit_code: 1,
+      stdout: """
+        TARGET    PACKED  LISTED AS
+        (1566)    01566   1566 Icarus (line 3), (1656) ICARUS (line 4)
+          ! The aliases give this target more than one permanent number: also (1656).
+          ! No alias gives the name Icarus to (1566).
+          ! No alias gives the name ICARUS to (1656).
+        (101955)  A1955   1999 RQ36 (line 2)
+        (361955)  a1955   a1955 (line 1)
+
+        """,
+      stderr: "asteroids: 3 targets, 1 duplicate merged, 1 doubtful, 0 unreadable\n",
+    }
+  })
+}
+
+test "a row's marks come in order, from its numbers to its names" with scenarios {
+  input = "(8) Iris (1956 PC)\nA0007\n2092 YR4\n360007\n1956 PC\n"
+  with_tool(() => {
+    write_file("known", "100007 = 8 = 2092 YR4\n360007\n(433) Eros\n")
+    expect run_command("reconcile -a known", input) == CommandResult {
+      exit_code: 1,
+      stdout: """
+        TARGET    PACKED   LISTED AS
+        (8)       00008    (8) Iris (1956 PC) (line 1), A0007 (line 2), 2092 YR4 (line 3)
+          ! The aliases give this target more than one permanent number: also (100007).
+          ! A0007 differs from a0007, on this list, only by the case of a letter.
+          ! 2092 YR4 is from a half-month that doesn't begin until 2092-12-16.
+          ! 1956 PC is in another row, and no alias links it to (8).
+          ! No alias gives the name Iris to (8).
+        (360007)  a0007    360007 (line 4)
+        1956 PC   J56P00C  1956 PC (line 5)
+
+        """,
+      stderr: "asteroids: 3 targets, 2 duplicates merged, 1 doubtful, 0 unreadable\n",
+    }
+  })
+}
+
+test "a good target stays in the list beside its mistyped twin" with scenarios {
+  input = "2042 YR4 # R\n1998 SI # faint\n2024 YR4 # 60 s\n"
+  with_tool(() => {
+    done = run_command("reconcile --to packed", input)
+    expect done.stdout == "K24Y04R # 60 s\nK42Y04R # R\n"
+    expect done.exit_code == 1 and done.stderr.contains("Unreadable")
   })
 }
 
