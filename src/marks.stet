@@ -10,17 +10,20 @@ import ./slips { Guess, Slip }
 import ./targets { Target }
 
 // What an entry is judged against. `targets` are in sequence. `disputed` has the principal of each
-// designation that catalog forms give to more than one of them. `shared_names` has each such name,
-// in lower case, and is none if the aliases give names, since they're then the judge.
+// designation that catalog forms give to more than one of them.
 pub type Evidence {
+  aliases: read Aliases,
   listed: Set<Designation>,
   targets: [Target],
-  disputed: Set<Designation>,
-  shared_names: Set<Text>?,
-  aliases: read Aliases,
   other_numbers: Map<Designation, List<Designation>>,
+  disputed: Set<Designation>,
+  name_rule: NameRule,
   pub readonly today: time.Date,
 }
+
+// If the aliases give any name at all, they judge the list's names. Otherwise those can only be
+// compared with each other. `shared_names` are those that several targets have, in lower case.
+type NameRule = aliases_confirm | rows_agree(shared_names: Set<Text>)
 
 pub fn Evidence.new(
   given: [Entry],
@@ -29,16 +32,16 @@ pub fn Evidence.new(
   today: time.Date,
 ) -> Evidence {
   Evidence {
+    aliases,
     listed: Set.of(given.filter_map(entry => entry.designation())),
     targets,
-    disputed: in_several(targets, parts => aliases.principal(try parts.unnumbered)),
-    shared_names: if aliases.names.is_empty() {
-      in_several(targets, parts => parts.name?.lower_ascii())
-    } else {
-      none
-    },
-    aliases,
     other_numbers: aliases.other_numbers(),
+    disputed: in_several(targets, parts => aliases.principal(try parts.unnumbered)),
+    name_rule: if aliases.names.is_empty() {
+      :rows_agree(in_several(targets, parts => parts.name?.lower_ascii()))
+    } else {
+      :aliases_confirm
+    },
     today,
   }
 }
@@ -57,8 +60,24 @@ fn in_several<K: Key + Copy>(targets: [Target], key_of: fn(Parts) -> K?) -> Set<
   found
 }
 
-fn Evidence.supports(self, guess: Guess) -> Bool {
-  @listed.has(guess.designation) or @aliases.mentions(guess.designation)
+// Returns the target's marks, in the order that they're printed.
+pub fn Evidence.target_marks(self, target: Target) -> List<Text> {
+  claim if is_future(target.name, @today) { result.size > 0 }
+
+  // This leaves out a name by itself, which has no near misses.
+  typed = target.entries.filter_map(entry => catalog.parse(entry.text))
+  own = target.name
+
+  @other_number_marks(own)
+    + @spelling_marks(typed)
+    + @other_row_marks(own, typed)
+    + @name_marks(typed)
+    + @untyped_target_marks(own, typed)
+}
+
+// The designation's half-month hasn't begun.
+pub spec fn is_future(designation: Designation, today: time.Date) -> Bool {
+  designation is :provisional(p) and p.dates().0 > today
 }
 
 pub fn Evidence.unreadable_mark(self, entry: Entry) -> Text {
@@ -75,61 +94,140 @@ pub fn Evidence.unreadable_mark(self, entry: Entry) -> Text {
   "Unreadable: {entry.why_unreadable()}.{suggestion}"
 }
 
-pub fn Evidence.target_marks(self, target: Target) -> List<Text> {
-  claim if target.name is :provisional(p) and p.dates().0 > @today { result.size > 0 }
+fn Evidence.supports(self, guess: Guess) -> Bool {
+  @listed.has(guess.designation) or @aliases.mentions(guess.designation)
+}
 
-  var found = List<Text>()
-  own_principal = @aliases.principal(target.name)
-  if @other_numbers.get(own_principal) is some(numbers) {
-    others = ([own_principal] + numbers).filter(number => number != target.name)
-    names = others.map(number => readable.write(number)).join(", ")
-    found.push("The aliases give this target more than one permanent number: also {names}.")
-  }
+fn Evidence.other_number_marks(self, own: Designation) -> List<Text> {
+  principal = @aliases.principal(own)
+  numbers = @other_numbers.get(principal) else return []
+  others = ([principal] + numbers).filter(number => number != own)
+  written = others.map(number => readable.write(number)).join(", ")
+  ["The aliases give this target more than one permanent number: also {written}."]
+}
 
-  // This leaves out a name by itself, which has no near misses.
-  typed = target.entries.filter_map(entry => catalog.parse(entry.text))
-  var spellings = Set<Text>(), target_has_future_mark = false
+// Each spelling is judged once, however often it was typed.
+fn Evidence.spelling_marks(self, typed: [Parts]) -> List<Text> {
+  claim if any parts in typed { is_future(parts.meant, @today) } { result.size > 0 }
+
+  var found = List<Text>(), seen = Set<(Str, Designation)>()
   for parts in typed {
-    invariant if target_has_future_mark { found.size > 0 }
-
-    if spellings.has(parts.spelling) { continue }
-    spellings.add(parts.spelling)
-
-    if @future_mark(parts.spelling, parts.meant) is some(mark) {
-      found.push(mark)
-      if parts.meant == target.name { target_has_future_mark = true }
+    invariant every each in seen {
+      if is_future(each.1, @today) { found.size > 0 }
     }
 
+    if not seen.add((parts.spelling, parts.meant)) { continue }
+    found.append(@half_month_marks(parts.spelling, parts.meant))
     found.append(@near_miss_marks(parts.spelling, parts.meant))
-  }
-
-  for unnumbered in Set.of(typed.filter_map(parts => parts.unnumbered)) {
-    principal = @aliases.principal(unnumbered)
-    if principal == own_principal { continue }
-    if not (@is_target(principal) or @disputed.has(principal)) { continue }
-    (other, own) = (readable.write(unnumbered), readable.write(target.name))
-    found.push("{other} is in another row, and no alias links it to {own}.")
-  }
-
-  found.append(match @shared_names {
-    some(shared_names) => disagreeing_name_marks(typed, shared_names)
-    none => @unconfirmed_name_marks(typed)
-  })
-
-  // The aliases may have named the target by a designation that wasn't typed.
-  if not target_has_future_mark
-      and @future_mark(readable.write(target.name), target.name) is some(mark) {
-    found.push(mark)
   }
 
   found
 }
 
-fn Evidence.future_mark(self, text: Str, meant: Designation) -> Text? {
-  :provisional(p) = meant else return none
+// The aliases may put a target under a designation that wasn't typed, and so has no spelling to be
+// judged by. It can't be a near miss, but its half-month still has to have begun.
+fn Evidence.untyped_target_marks(self, own: Designation, typed: [Parts]) -> List<Text> {
+  if typed.any(parts => parts.meant == own) { return [] }
+  @half_month_marks(readable.write(own), own)
+}
+
+fn Evidence.half_month_marks(self, spelling: Str, meant: Designation) -> List<Text> {
+  :provisional(p) = meant else return []
   first_day = p.dates().0
-  if first_day <= @today { return none }
-  "{text} is from a half-month that doesn't begin until {first_day}."
+  if first_day <= @today { return [] }
+  ["{spelling} is from a half-month that doesn't begin until {first_day}."]
+}
+
+// A slip can turn one valid designation into another. One that the aliases mention is trusted,
+// apart from the case of its packed form.
+fn Evidence.near_miss_marks(self, spelling: Str, meant: Designation) -> List<Text> {
+  if @aliases.mentions(meant) { return @case_pair_marks(spelling, meant) }
+
+  var found = List<Text>()
+  for slip in Slip.all {
+    if not is_suspicious(slip, meant) { continue }
+    for guess in slip.undo(spelling) {
+      if @supports(guess) { found.push(@near_miss_mark(spelling, guess, slip)) }
+    }
+  }
+
+  found
+}
+
+// Pairs such as (12) and (21), or 2007 TA1 and 2007 TA11, are too common to be worth a mark.
+table is_suspicious(slip: Slip, typed: Designation) -> Bool {
+  :wrong_case or :wrong_cases or :look_alike | _            => true
+  :swapped                                   | :numbered(_) => false
+  :swapped                                   | _            => true
+  :extra_character                           | _            => false
+}
+
+// A full catalog mentions both A1955 and a1955, so it can't vouch for a list that has both.
+fn Evidence.case_pair_marks(self, spelling: Str, meant: Designation) -> List<Text> {
+  if packed.parse(spelling) is none { return [] }
+
+  var found = List<Text>()
+  for slip in [Slip.wrong_case, Slip.wrong_cases] {
+    for guess in slip.undo(spelling) {
+      if @is_known_in_another_row(guess.designation, meant) {
+        found.push(@near_miss_mark(spelling, guess, slip))
+      }
+    }
+  }
+
+  found
+}
+
+fn Evidence.is_known_in_another_row(self, other: Designation, own: Designation) -> Bool {
+  @listed.has(other)
+    and @aliases.mentions(other)
+    and @aliases.principal(other) != @aliases.principal(own)
+}
+
+fn Evidence.near_miss_mark(self, spelling: Str, guess: Guess, slip: Slip) -> Text {
+  source = if @listed.has(guess.designation) { "on this list" } else { "in the aliases" }
+  "{spelling} differs from {guess.text}, {source}, only by {slip.description}."
+}
+
+// A catalog form on the target list links nothing, so its designation may be another row's too.
+fn Evidence.other_row_marks(self, own: Designation, typed: [Parts]) -> List<Text> {
+  var found = List<Text>()
+  for unnumbered in Set.of(typed.filter_map(parts => parts.unnumbered)) {
+    principal = @aliases.principal(unnumbered)
+    if principal == @aliases.principal(own) { continue }
+    if not (@is_target(principal) or @disputed.has(principal)) { continue }
+    (other, target) = (readable.write(unnumbered), readable.write(own))
+    found.push("{other} is in another row, and no alias links it to {target}.")
+  }
+
+  found
+}
+
+// This finds any unnumbered asteroid by its principal. That's enough, since a catalog form whose
+// designation is linked to another asteroid's number is unreadable.
+fn Evidence.is_target(self, name: Designation) -> Bool {
+  at = @targets.partition_point(target => target.name.sequence_key() < name.sequence_key())
+  @targets.get(at)?.name == name
+}
+
+fn Evidence.name_marks(self, typed: [Parts]) -> List<Text> {
+  match @name_rule {
+    :aliases_confirm => @unconfirmed_name_marks(typed)
+    :rows_agree(shared_names) => disagreeing_name_marks(typed, shared_names)
+  }
+}
+
+fn Evidence.unconfirmed_name_marks(self, typed: [Parts]) -> List<Text> {
+  var found = List<Text>(), marked = Set<(Text, Number)>()
+  for parts in typed {
+    Parts { meant: :numbered(number), name: some(name), .. } = parts else continue
+    key = (name.lower_ascii(), number)
+    if @aliases.names.gives(name, number) or marked.has(key) { continue }
+    marked.add(key)
+    found.push("No alias gives the name {name} to {readable.write(parts.meant)}.")
+  }
+
+  found
 }
 
 fn disagreeing_name_marks(typed: [Parts], shared_names: Set<Text>) -> List<Text> {
@@ -147,58 +245,4 @@ fn disagreeing_name_marks(typed: [Parts], shared_names: Set<Text>) -> List<Text>
   }
 
   found
-}
-
-fn Evidence.unconfirmed_name_marks(self, typed: [Parts]) -> List<Text> {
-  var found = List<Text>(), marked = Set<(Text, Number)>()
-  for parts in typed {
-    Parts { meant: :numbered(number), name: some(name), .. } = parts else continue
-    key = (name.lower_ascii(), number)
-    if @aliases.names.gives(name, number) or marked.has(key) { continue }
-    marked.add(key)
-    found.push("No alias gives the name {name} to {readable.write(parts.meant)}.")
-  }
-
-  found
-}
-
-// This finds any unnumbered asteroid by its principal. That's enough, since a catalog form whose
-// designation is linked to another asteroid's number is unreadable.
-fn Evidence.is_target(self, name: Designation) -> Bool {
-  at = @targets.partition_point(target => target.name.sequence_key() < name.sequence_key())
-  @targets.get(at)?.name == name
-}
-
-// A slip can turn one valid designation into another. One that the aliases mention is trusted,
-// apart from the case of its packed form.
-fn Evidence.near_miss_marks(self, text: Str, typed: Designation) -> List<Text> {
-  is_known = @aliases.mentions(typed)
-  if is_known and packed.parse(text) is none { return [] }
-
-  var found = List<Text>()
-  for slip in Slip.all {
-    if not is_suspicious(slip, typed) { continue }
-    if is_known and slip is not :wrong_case | :wrong_cases { continue }
-    for guess in slip.undo(text).filter(each => @supports(each)) {
-      if is_known and not @is_known_in_another_row(guess.designation, typed) { continue }
-      source = if @listed.has(guess.designation) { "on this list" } else { "in the aliases" }
-      found.push("{text} differs from {guess.text}, {source}, only by {slip.description}.")
-    }
-  }
-
-  found
-}
-
-fn Evidence.is_known_in_another_row(self, other: Designation, own: Designation) -> Bool {
-  @listed.has(other)
-    and @aliases.mentions(other)
-    and @aliases.principal(other) != @aliases.principal(own)
-}
-
-// Pairs such as (12) and (21), or 2007 TA1 and 2007 TA11, are too common to be worth a mark.
-table is_suspicious(slip: Slip, typed: Designation) -> Bool {
-  :wrong_case or :wrong_cases or :look_alike | _            => true
-  :swapped                                   | :numbered(_) => false
-  :swapped                                   | _            => true
-  :extra_character                           | _            => false
 }
