@@ -19,12 +19,12 @@ pub fn parse(list: Str) -> Aliases {
   claim if succeeds {
     every line in all {
       every a: Designation, b: Designation {
-        if names(line, a) and names(line, b) { result.principal(a) == result.principal(b) }
+        if mentions(line, a) and mentions(line, b) { result.principal(a) == result.principal(b) }
       }
     }
   }
 
-  // If no line names something inside a group and something outside it, the two are never merged.
+  // If no line mentions something inside a group and something outside it, the two never merge.
   claim if succeeds {
     every group: Set<Designation> {
       if no_line_leaves(all, group) {
@@ -36,7 +36,7 @@ pub fn parse(list: Str) -> Aliases {
   claim if succeeds {
     every each: Designation {
       not is_before(each, result.principal(each))
-        and result.mentions(each) == any line in all { names(line, each) }
+        and result.mentions(each) == any line in all { mentions(line, each) }
     }
   }
 
@@ -47,34 +47,33 @@ pub fn parse(list: Str) -> Aliases {
     }
   }
 
-  var links = List<Link>(), given_names = ProperNames(), unreadable = List<UnreadableAlias>()
+  var links = List<Link>(), names = ProperNames(), unreadable = List<UnreadableAlias>()
   for at, line in entries.lines(list) {
     invariant unreadable.is_empty() == not any done in 0..at { has_unreadable(all[done]) }
     invariant every link in links {
-      any done in 0..at { names(all[done], link.a) and names(all[done], link.b) }
+      any done in 0..at { mentions(all[done], link.a) and mentions(all[done], link.b) }
     }
 
     invariant every done in 0..at { is_linked(all[done], links) }
     invariant every name: Text, number: Number {
-      given_names.gives(name, number)
-        == any done in 0..at { gives(meanings(all[done]), name, number) }
+      names.gives(name, number) == any done in 0..at { gives(meanings(all[done]), name, number) }
     }
 
     parsed = parse_line(line)
     if parsed.has(none) { unreadable.append(unreadable_in(line)) }
     links.append(links_between(line, parsed))
-    give_names(parsed, edit given_names)
+    give_names(parsed, edit names)
   }
 
   if not unreadable.is_empty() { fail UnreadableAliases { unreadable } }
-  Aliases(links, given_names)
+  Aliases(links, names)
 }
 
 spec fn meanings(line: Line) -> [Parts?] {
   line.text.split('=').remaining().map(text => catalog.parse(unicode.trim(text)))
 }
 
-spec fn names(line: Line, designation: Designation) -> Bool {
+spec fn mentions(line: Line, designation: Designation) -> Bool {
   any parts in meanings(line) {
     parts?.meant == designation or parts?.unnumbered == designation
   }
@@ -93,7 +92,7 @@ spec fn has_unreadable(line: Line) -> Bool { meanings(line).has(none) }
 spec fn no_line_leaves(all: [Line], group: Set<Designation>) -> Bool {
   every line in all {
     every a: Designation, b: Designation {
-      if names(line, a) and names(line, b) { group.has(a) == group.has(b) }
+      if mentions(line, a) and mentions(line, b) { group.has(a) == group.has(b) }
     }
   }
 }
@@ -101,7 +100,7 @@ spec fn no_line_leaves(all: [Line], group: Set<Designation>) -> Bool {
 spec fn is_linked(line: Line, links: [Link]) -> Bool {
   a = meanings(line)[0]?.meant else return true
   every b: Designation {
-    if names(line, b) { links.has(Link { a, b }) }
+    if mentions(line, b) { links.has(Link { a, b }) }
   }
 }
 
@@ -121,23 +120,22 @@ fn unreadable_in(line: Line) -> List<UnreadableAlias> {
 // The first is linked to itself too, so that a designation by itself is known.
 fn links_between(line: Line, parsed: [Parts?]) -> List<Link> {
   proved require parsed == meanings(line)
-  claim every link in result { names(line, link.a) and names(line, link.b) }
+  claim every link in result { mentions(line, link.a) and mentions(line, link.b) }
   claim is_linked(line, result)
 
   found = parsed.filter_map(parts => parts?.meant) + parsed.filter_map(parts => parts?.unnumbered)
-  found.map(name => Link { a: found[0], b: name })
+  found.map(each => Link { a: found[0], b: each })
 }
 
 // A name goes to the number in its own catalog form, and not to the rest of the line.
-fn give_names(parsed: [Parts?], edit given_names: ProperNames) {
+fn give_names(parsed: [Parts?], edit names: ProperNames) {
   claim every name: Text, number: Number {
-    given_names.gives(name, number)
-      == ((old given_names).gives(name, number) or gives(parsed, name, number))
+    names.gives(name, number) == ((old names).gives(name, number) or gives(parsed, name, number))
   }
 
   for parts in parsed {
     if parts is some(Parts { meant: :numbered(number), name: some(name), .. }) {
-      given_names.give(name, number)
+      names.give(name, number)
     }
   }
 }

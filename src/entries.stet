@@ -13,7 +13,7 @@ part proofs/entries
 // A line that holds more than a comment. `text` is the part before any #.
 pub data Line { number: Int, text: Str, whole: Str }
 
-// Something that's meant to name an asteroid. One from the command line has no line number.
+// Something that's meant to be an asteroid. One from the command line has no line number.
 pub type Entry {
   pub readonly line_number: Int?,
   pub readonly text: Text,

@@ -24,7 +24,7 @@ pub fn parse(text: Str) -> Designation? {
 }
 
 // Both forms are printable ASCII, so neither can break the line that it's printed on.
-pub spec fn is_plain(line: [u8]) -> Bool {
+pub spec fn is_printable_ascii(line: [u8]) -> Bool {
   every byte in line { ' ' <= byte <= '~' }
 }
 

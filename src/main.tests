@@ -886,7 +886,7 @@ fn typed_text(line: ListLine) -> Text {
 fn first_of_each(known: AliasLines) -> List<Int> {
   var firsts = List.filled_by(asteroids.size, at => Int(at))
   for line in known {
-    joined = line.map(name => firsts[name.0])
+    joined = line.map(alias => firsts[alias.0])
     lowest = joined.min() else continue
     firsts = firsts.map(first => if joined.has(first) { lowest } else { first })
   }
@@ -899,19 +899,19 @@ fn expected_table(list: [ListLine], known: AliasLines) -> List<List<Text>> {
   firsts = first_of_each(known)
   has_two_numbers = firsts[1] == 0
 
-  // The second number names their row if it's listed, and the first isn't.
+  // The second number is their row's TARGET if it's listed, and the first isn't.
   listed_numbers = [0, 1].filter(at => list.any(line => line is :target(each, _) and each == at))
-  names = firsts.map(first => if has_two_numbers and first == 0 and listed_numbers == [1] {
+  targets = firsts.map(first => if has_two_numbers and first == 0 and listed_numbers == [1] {
     1
   } else {
     first
   })
 
   var expected: List<List<Text>> = [["TARGET", "PACKED", "LISTED AS"]]
-  for name, (readable_form, packed_form) in asteroids {
+  for target, (readable_form, packed_form) in asteroids {
     var numbers = Map<Text, List<Text>>()
     for at, line in list {
-      if line is :target(asteroid, form) and names[asteroid] == name {
+      if line is :target(asteroid, form) and targets[asteroid] == target {
         numbers.get_or_insert(spelled(asteroid, form), []).push("{at + 1}")
       }
     }
@@ -923,8 +923,8 @@ fn expected_table(list: [ListLine], known: AliasLines) -> List<List<Text>> {
     }
 
     expected.push([readable_form, packed_form, listed.join(", ")])
-    if has_two_numbers and name <= 1 {
-      other = asteroids[1 - name].0
+    if has_two_numbers and target <= 1 {
+      other = asteroids[1 - target].0
       expected.push([
         "! The aliases give this target more than one permanent number: also {other}.",
       ])
@@ -953,7 +953,7 @@ test "reconcile agrees with a model, from the files to the exit code" (
     write_file("tonight", list.map(line => typed_text(line)).join("\n"))
     write_file(
       "known",
-      known.map(line => line.map(name => spelled(name.0, name.1)).join(" = ")).join("\n"),
+      known.map(line => line.map(alias => spelled(alias.0, alias.1)).join(" = ")).join("\n"),
     )
     done = run_command("reconcile tonight --aliases known")
 

@@ -53,7 +53,9 @@ fn in_several<K: Key + Copy>(targets: [Target], key_of: fn(Parts) -> K?) -> Set<
     for entry in target.entries {
       parts = catalog.parse(entry.text) else continue
       key = key_of(parts) else continue
-      if first_owners.get_or_insert(key, target.name) != target.name { found.add(key) }
+      if first_owners.get_or_insert(key, target.designation) != target.designation {
+        found.add(key)
+      }
     }
   }
 
@@ -62,11 +64,11 @@ fn in_several<K: Key + Copy>(targets: [Target], key_of: fn(Parts) -> K?) -> Set<
 
 // Returns the target's marks, in the order that they're printed.
 pub fn Evidence.target_marks(self, target: Target) -> List<Text> {
-  claim if is_future(target.name, @today) { result.size > 0 }
+  claim if is_future(target.designation, @today) { result.size > 0 }
 
   // This leaves out a name by itself, which has no near misses.
   typed = target.entries.filter_map(entry => catalog.parse(entry.text))
-  own = target.name
+  own = target.designation
 
   @other_number_marks(own)
     + @spelling_marks(typed)
@@ -195,7 +197,7 @@ fn Evidence.other_row_marks(self, own: Designation, typed: [Parts]) -> List<Text
   for unnumbered in Set.of(typed.filter_map(parts => parts.unnumbered)) {
     principal = @aliases.principal(unnumbered)
     if principal == @aliases.principal(own) { continue }
-    if not (@is_target(principal) or @disputed.has(principal)) { continue }
+    if not (@has_unnumbered_target(principal) or @disputed.has(principal)) { continue }
     (other, target) = (readable.write(unnumbered), readable.write(own))
     found.push("{other} is in another row, and no alias links it to {target}.")
   }
@@ -203,11 +205,12 @@ fn Evidence.other_row_marks(self, own: Designation, typed: [Parts]) -> List<Text
   found
 }
 
-// This finds any unnumbered asteroid by its principal. That's enough, since a catalog form whose
-// designation is linked to another asteroid's number is unreadable.
-fn Evidence.is_target(self, name: Designation) -> Bool {
-  at = @targets.partition_point(target => target.name.sequence_key() < name.sequence_key())
-  @targets.get(at)?.name == name
+// Finds any unnumbered target, since those go by their principals. That's enough, as a catalog form
+// whose designation is linked to another asteroid's number is unreadable.
+fn Evidence.has_unnumbered_target(self, principal: Designation) -> Bool {
+  key = principal.sequence_key()
+  at = @targets.partition_point(target => target.designation.sequence_key() < key)
+  @targets.get(at)?.designation == principal
 }
 
 fn Evidence.name_marks(self, typed: [Parts]) -> List<Text> {

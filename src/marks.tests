@@ -61,8 +61,8 @@ fn near_misses(text: Str, listed: [Designation], known: [Designation]) -> List<T
 fn expect_just_the_near_misses(list: [Text], known: [Text]) {
   listed = list.filter_map(text => forms.parse(text))
   vouched = known.filter_map(text => forms.parse(text))
-  expected = Set.of(listed).keys().sorted_by(name => name.sequence_key()).map(name => {
-    typed = Set.of(list.filter(text => forms.parse(text) == name)).keys()
+  expected = Set.of(listed).keys().sorted_by(meant => meant.sequence_key()).map(meant => {
+    typed = Set.of(list.filter(text => forms.parse(text) == meant)).keys()
     typed.flat_map(text => near_misses(text, listed, vouched)).sorted()
   })
 

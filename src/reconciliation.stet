@@ -4,7 +4,7 @@ import unicode
 import ./aliases { Aliases }
 import ./designation { is_before }
 import ./entries { Entry }
-import ./forms { Form, is_plain }
+import ./forms { Form, is_printable_ascii }
 import ./marks { Evidence }
 import ./packed
 import ./readable
@@ -17,7 +17,7 @@ pub data Row { readable: Text, packed: Text, entries: List<Entry>, marks: List<T
 
 pub fn Row.is_asteroid(self) -> Bool { @packed != "?" }
 
-pub fn Row.name(self, form: Form) -> Str {
+pub fn Row.written(self, form: Form) -> Str {
   match form {
     :readable => @readable
     :packed => @packed
@@ -61,14 +61,14 @@ pub fn rows(given: [Entry], aliases: Aliases, today: time.Date) -> List<Row> {
   claim is_permutation(result.flat_map(row => row.entries), given)
   claim every row in result { row.entries.size > 0 }
 
-  // TARGET and PACKED both name the asteroid of each entry in the row. An unreadable entry stands
-  // alone, is marked, and is given no name.
+  // TARGET and PACKED are both the asteroid of each entry in the row. An unreadable entry stands
+  // alone, is marked, and is given no designation.
   claim every row in result {
     every entry in row.entries {
       if entry.designation() is some(typed) {
-        packed.parse(row.packed) is some(name)
-          and readable.parse(row.readable) == name
-          and aliases.principal(name) == aliases.principal(typed)
+        packed.parse(row.packed) is some(printed)
+          and readable.parse(row.readable) == printed
+          and aliases.principal(printed) == aliases.principal(typed)
       } else {
         row.readable == "?" and row.packed == "?" and row.entries.size == 1 and row.marks.size > 0
       }
@@ -90,16 +90,19 @@ pub fn rows(given: [Entry], aliases: Aliases, today: time.Date) -> List<Row> {
     }
   }
 
-  claim every row in result { is_plain(row.readable) and is_plain(row.packed) }
+  claim every row in result {
+    is_printable_ascii(row.readable) and is_printable_ascii(row.packed)
+  }
+
   claim every row in result {
     every entry in row.entries { row.is_asteroid() == (entry.designation() is not none) }
   }
 
-  // An asteroid's row has all its entries, in the order typed, and the name that they call for.
+  // An asteroid's row has all its entries, in the order typed, and the TARGET that they call for.
   claim every row in result {
-    if packed.parse(row.packed) is some(name) {
-      row.entries == targets.entries_for(aliases.principal(name), given, aliases)
-        and targets.is_name_for(name, row.entries, aliases)
+    if packed.parse(row.packed) is some(printed) {
+      row.entries == targets.entries_for(aliases.principal(printed), given, aliases)
+        and targets.is_designation_for(printed, row.entries, aliases)
     }
   }
 
@@ -116,12 +119,12 @@ pub fn rows(given: [Entry], aliases: Aliases, today: time.Date) -> List<Row> {
 
   merged = targets.merge(given, aliases)
   evidence = Evidence(given, merged, aliases, today)
-  named = merged.map(target => target_row(target, evidence))
+  asteroid_rows = merged.map(target => target_row(target, evidence))
   unreadable = given.filter(entry => entry.designation() is none)
-  unnamed = unreadable.map(entry => unreadable_row(entry, evidence))
+  unreadable_rows = unreadable.map(entry => unreadable_row(entry, evidence))
 
-  proof no_entry_is_lost_or_repeated(given, aliases, merged, named, unnamed)
-  named + unnamed
+  proof no_entry_is_lost_or_repeated(given, aliases, merged, asteroid_rows, unreadable_rows)
+  asteroid_rows + unreadable_rows
 }
 
 // An asteroid has a comment exactly when it was typed beside one of that asteroid's designations.
@@ -134,11 +137,11 @@ pub proof fn comments_stay_with_their_asteroid(
   require comment != ""
   claim every row in rows(given, aliases, today) {
     if row.comments() returns comments {
-      if packed.parse(row.packed) is some(name) {
+      if packed.parse(row.packed) is some(printed) {
         comments.has(comment) == any entry in given {
           entry.comment() == comment
             and entry.designation() is some(typed)
-            and aliases.principal(typed) == aliases.principal(name)
+            and aliases.principal(typed) == aliases.principal(printed)
         }
       }
     }
@@ -146,17 +149,19 @@ pub proof fn comments_stay_with_their_asteroid(
 }
 
 fn target_row(target: Target, evidence: Evidence) -> Row {
-  claim readable.parse(result.readable) == target.name
-    and packed.parse(result.packed) == target.name
+  claim readable.parse(result.readable) == target.designation
+    and packed.parse(result.packed) == target.designation
   claim result.entries == target.entries
-  claim is_plain(result.readable) and is_plain(result.packed)
-  claim if target.name is :provisional(p) and p.dates().0 > evidence.today { result.marks.size > 0 }
+  claim is_printable_ascii(result.readable) and is_printable_ascii(result.packed)
+  claim if target.designation is :provisional(p) and p.dates().0 > evidence.today {
+    result.marks.size > 0
+  }
 
-  proof readable.reading_undoes_writing(target.name)
-  proof packed.unpacking_undoes_packing(target.name)
+  proof readable.reading_undoes_writing(target.designation)
+  proof packed.unpacking_undoes_packing(target.designation)
   Row {
-    readable: readable.write(target.name),
-    packed: packed.write(target.name),
+    readable: readable.write(target.designation),
+    packed: packed.write(target.designation),
     entries: target.entries,
     marks: evidence.target_marks(target),
   }

@@ -18,7 +18,7 @@ test "a guess that's on either list is preferred" {
   expect marks_for("k07tf8a", "2007 TA158") == ["{reason} Did you mean K07TF8A?"]
 }
 
-test "an unreadable entry is never merged, however plain its meaning" {
+test "an unreadable entry is never merged, however clear its meaning" {
   expect rows_for("2007TA418\n2007 TA418\n2007TA418").map(row => row.readable)
     == ["2007 TA418", "?", "?"]
 }

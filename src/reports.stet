@@ -4,7 +4,7 @@ import time
 import ./aliases { Aliases }
 import ./entries { Entry }
 import ./explanation
-import ./forms { Form, is_plain }
+import ./forms { Form, is_printable_ascii }
 import ./packed
 import ./readable
 import ./reconciliation { Row }
@@ -48,7 +48,7 @@ pub fn convert(given: [Entry], to: Form?) -> Report {
     invariant report.output.bytes == as_lines(printed) and printed.size == at
     invariant every done, line in printed {
       is_converted(line, given[done], to)
-        and is_plain(line)
+        and is_printable_ascii(line)
         and forms.parse(line) == given[done].designation()
     }
 
@@ -76,7 +76,7 @@ spec fn is_converted(line: Str, entry: Entry, to: Form?) -> Bool {
 
 fn converted(entry: Entry, to: Form?) -> Text {
   claim forms.parse(result) == entry.designation() and is_converted(result, entry, to)
-  claim is_plain(result)
+  claim is_printable_ascii(result)
 
   found = entry.designation() else return "?"
   other_form: Form = if packed.parse(entry.text) is none { :packed } else { :readable }
@@ -170,7 +170,7 @@ pub fn reconcile(given: [Entry], aliases: Aliases, today: time.Date, to: Form?) 
 }
 
 fn queue_list(rows: [Row], form: Form) -> Text {
-  proved require every row in rows { is_plain(row.name(form)) }
+  proved require every row in rows { is_printable_ascii(row.written(form)) }
   claim result.bytes.line_list()
     == rows.filter(row => row.is_asteroid()).map(row => queue_line(row, form).bytes)
 
@@ -192,26 +192,26 @@ fn queue_list(rows: [Row], form: Form) -> Text {
 }
 
 fn queue_line(row: Row, form: Form) -> Text {
-  claim if is_plain(row.name(form)) { not result.has('\n') and not result.has('\r') }
+  claim if is_printable_ascii(row.written(form)) { not result.has('\n') and not result.has('\r') }
 
   // The line begins with the row's PACKED or TARGET, and the rest is that row's own comments.
-  spec name = if form == :packed { row.packed } else { row.readable }
+  spec written = if form == :packed { row.packed } else { row.readable }
   claim if row.comments().size == 0 {
-    result == name
+    result == written
   } else {
-    result.bytes == name.bytes + " # ".bytes + printable(row.comments().join("; ")).bytes
+    result.bytes == written.bytes + " # ".bytes + printable(row.comments().join("; ")).bytes
   }
 
   comments = row.comments()
-  if comments.is_empty() { return row.name(form) }
-  "{row.name(form)} # {printable(comments.join("; "))}"
+  if comments.is_empty() { return row.written(form) }
+  "{row.written(form)} # {printable(comments.join("; "))}"
 }
 
 // Replaces the control characters that a terminal would act on, apart from tabs. It replaces a byte
 // order mark too, which would be ignored if it came first in a sorted list.
 fn printable(text: Str) -> Text {
   claim every byte in result.bytes { byte == '\t' or (byte >= ' ' and byte != 127) }
-  claim if is_plain(text) { result == text }
+  claim if is_printable_ascii(text) { result == text }
 
   visible = text.replace("\u{feff}", "\u{fffd}")
   parts = visible.split('\t').list()

@@ -109,12 +109,12 @@ test "the list's comments match a model" (lines: List<Commented>) {
   }
 
   var expected = ""
-  for (name, first, last) in [("00433", 0, 1), ("K07Tf8A", 2, 3), ("PLS2040", 4, 4)] {
+  for (packed_form, first, last) in [("00433", 0, 1), ("K07Tf8A", 2, 3), ("PLS2040", 4, 4)] {
     own = lines.filter(line => line.target is some(at) and first <= at <= last)
     if own.is_empty() { continue }
 
     var kept = List<Choice>()
-    expected.add(name)
+    expected.add(packed_form)
     for at in own.filter_map(line => line.comment) {
       if kept.has(at) { continue }
       expected.add("{if kept.is_empty() { " # " } else { "; " }}{comments[at].1}")

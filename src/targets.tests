@@ -37,22 +37,23 @@ test "merging matches a simple model" (list: List<Typed>, links: List<(Typed, Ty
   aliases = alias_list.parse(links.map(((a, b)) => "{a.spelling()} = {b.spelling()}").join("\n"))
   lowest = lowest_linked_rows(links)
   listed_numbers = list.map(typed => Int(typed.row)).filter(row => row < 2)
-  names = lowest.map(first => listed_numbers.filter(row => lowest[row] == first).min() else first)
+  targets = lowest.map(first => listed_numbers.filter(row => lowest[row] == first).min() else first)
 
   var expected = List<(Designation?, List<Int>)>()
-  for row, (name, _) in spellings {
+  for row, (spelling, _) in spellings {
     var lines = List<Int>()
     for at, typed in list {
-      if names[typed.row] == row { lines.push(at + 1) }
+      if targets[typed.row] == row { lines.push(at + 1) }
     }
 
     if not lines.is_empty() {
-      expected.push((entries.from_list(name, aliases)[0].designation(), lines))
+      expected.push((entries.from_list(spelling, aliases)[0].designation(), lines))
     }
   }
 
   merged =
     merge(entries.from_list(list.map(typed => typed.spelling()).join("\n"), aliases), aliases)
-  expect expected
-    == merged.map(target => (some(target.name), target.entries.filter_map(e => e.line_number)))
+  expect expected == merged.map(
+    target => (some(target.designation), target.entries.filter_map(e => e.line_number))
+  )
 }

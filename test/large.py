@@ -24,12 +24,12 @@ def numbers(count):
 
 
 def half_month_of_2007(letter):
-    names = (f"2007 {letter}{order}{trips or ''}" for trips in range(700) for order in LETTERS)
+    written = (f"2007 {letter}{order}{trips or ''}" for trips in range(700) for order in LETTERS)
     forms = chain(
         spelled(["K07" + letter], BASE_62, DIGITS, LETTERS),
         spelled(["_7" + letter], *[BASE_62] * 4),
     )
-    return zip(names, forms)
+    return zip(written, forms)
 
 
 def run(arguments, lines, exit_code=0):
@@ -54,7 +54,7 @@ assert run("sort", shuffled(mixed)) == mixed
 
 # With no LF at all, each comment still ends with its line.
 ends = cycle("\r\v\f\x85\u2028\u2029")
-assert run("convert", ["".join(f"{name} # Å{next(ends)}" for name in readable)]) == packed
+assert run("convert", ["".join(f"{form} # Å{next(ends)}" for form in readable)]) == packed
 
 assert run("convert" + " 2024 YR 4 2007 T0418 433" * 10_000, [], exit_code=1) == [
     "?", "?", "00433"

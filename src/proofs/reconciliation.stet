@@ -5,8 +5,8 @@ proof fn no_entry_is_lost_or_repeated(
   given: [Entry],
   aliases: Aliases,
   merged: [Target],
-  named: [Row],
-  unnamed: [Row],
+  asteroid_rows: [Row],
+  unreadable_rows: [Row],
 ) {
   spec unreadable = given.filter(entry => entry.designation() is none)
 
@@ -15,14 +15,15 @@ proof fn no_entry_is_lost_or_repeated(
   }
 
   require are_distinct_targets(merged, given, aliases)
-  require named.size == merged.size, every at, row in named { row.entries == merged[at].entries }
-  require unnamed.size == unreadable.size
-  require every at, row in unnamed { row.entries == [unreadable[at]] }
+  require asteroid_rows.size == merged.size,
+    every at, row in asteroid_rows { row.entries == merged[at].entries }
+  require unreadable_rows.size == unreadable.size
+  require every at, row in unreadable_rows { row.entries == [unreadable[at]] }
 
-  claim is_permutation((named + unnamed).flat_map(row => row.entries), given)
+  claim is_permutation((asteroid_rows + unreadable_rows).flat_map(row => row.entries), given)
 
-  flat_map_same(named, row => row.entries, merged, target => target.entries)
-  prove unnamed.flat_map(row => row.entries) == unreadable
+  flat_map_same(asteroid_rows, row => row.entries, merged, target => target.entries)
+  prove unreadable_rows.flat_map(row => row.entries) == unreadable
   prove every entry: Entry {
     (merged.flat_map(target => target.entries) + unreadable).count_of(entry)
       == given.count_of(entry)
@@ -32,15 +33,16 @@ proof fn no_entry_is_lost_or_repeated(
 }
 
 spec fn has_target(entry: Entry, merged: [Target], aliases: Aliases) -> Bool {
-  entry.designation() is some(typed)
-    and any target in merged { aliases.principal(target.name) == aliases.principal(typed) }
+  entry.designation() is some(typed) and any target in merged {
+    aliases.principal(target.designation) == aliases.principal(typed)
+  }
 }
 
 spec fn are_distinct_targets(merged: [Target], given: [Entry], aliases: Aliases) -> Bool {
   every at, target in merged {
-    target.entries == targets.entries_for(aliases.principal(target.name), given, aliases)
+    target.entries == targets.entries_for(aliases.principal(target.designation), given, aliases)
       and every earlier in 0..at {
-        aliases.principal(merged[earlier].name) != aliases.principal(target.name)
+        aliases.principal(merged[earlier].designation) != aliases.principal(target.designation)
       }
   }
 }
