@@ -1,7 +1,6 @@
 import ./alias_list
 import ./forms { Form }
-
-const no_aliases = alias_list.parse("")
+import ./test_setup { no_aliases }
 
 test "comments and blank lines are skipped, whatever ends the lines" {
   list = ["# tonight", "", " 433\t# Eros", "oops\u{a0}", "K07Tf8A"].join(each("\n", "\r\n", "\r"))

@@ -1,19 +1,11 @@
 // The marks, against a model that compares two spellings, where the code undoes slips in one.
-import ./alias_list
 import ./designation { Provisional }
-import ./entries
 import ./forms { Form }
-import ./reconciliation
+import ./test_setup { marks_by_row }
 
 // Every half-month has begun by this date.
 const far_future = time.Date { year: 2100, month: 1, day: 1 }
 const look_alike_pairs: [Str; 9] = ["0O", "0o", "1I", "1l", "Il", "IJ", "2Z", "5S", "8B"]
-
-fn marks_by_row(list: [Text], known: [Text], today: time.Date = far_future) -> List<List<Text>> {
-  aliases = alias_list.parse(known.join("\n"))
-  reconciliation.rows(entries.from_list(list.join("\n"), aliases), aliases, today)
-    .map(row => row.marks)
-}
 
 fn spellings(meant: Designation) -> List<Text> {
   var all: List<Text> = [Form.readable.write(meant), Form.packed.write(meant)]
@@ -66,7 +58,8 @@ fn expect_just_the_near_misses(list: [Text], known: [Text]) {
     typed.flat_map(text => near_misses(text, listed, vouched)).sorted()
   })
 
-  expect marks_by_row(list, known).map(found => found.sorted()) == expected
+  expect marks_by_row(list.join("\n"), known.join("\n"), far_future).map(found => found.sorted())
+    == expected
 }
 
 // Returns all that one character's change, loss or doubling, any one swap, or any change of case
@@ -99,9 +92,9 @@ test "each look-alike pair is marked, both ways round and on either list" {
   (one, other) = ("{before}{pair[..1]}{after}", "{before}{pair[1..]}{after}")
   (typed, meant) = each((one, other), (other, one))
 
-  expect marks_by_row([typed], [meant])
+  expect marks_by_row(typed, meant)
     == [["{typed} differs from {meant}, in the aliases, only by a look-alike character."]]
-  expect marks_by_row([typed, meant], [meant]).flat_map(found => found)
+  expect marks_by_row("{typed}\n{meant}", meant).flat_map(found => found)
     == ["{typed} differs from {meant}, on this list, only by a look-alike character."]
 }
 
@@ -143,7 +136,8 @@ test "a pair that differs only in case is marked, unless it's typed readably or 
       expect_just_the_near_misses(list, [one, other])
       expect_just_the_near_misses(list, [one])
       expect_just_the_near_misses(list[..1], [one, other])
-      expect marks_by_row(list, ["{one} = {other}"])[0].all(mark => not mark.contains("differs"))
+      linked = marks_by_row(list.join("\n"), "{one} = {other}", far_future)
+      expect linked[0].all(mark => not mark.contains("differs"))
     }
   }
 }
@@ -174,10 +168,10 @@ test "a half-month is marked until the day that it begins" (p: Provisional, form
   index = "ABCDEFGHJKLMNOPQRSTUVWXY".find(p.half_month) else panic("not a half-month")
   first = time.Date { year: p.year, month: index / 2 + 1, day: if index % 2 == 0 { 1 } else { 16 } }
   typed = form.write(:provisional(p))
-  known = each<List<Text>>([], [typed])
+  known = each("", typed)
 
-  expect marks_by_row([typed], known, first) == [[]]
-  expect marks_by_row([typed], known, first.plus_days(-1) else panic("no such date"))
+  expect marks_by_row(typed, known, first) == [[]]
+  expect marks_by_row(typed, known, first.plus_days(-1) else panic("no such date"))
     == [["{typed} is from a half-month that doesn't begin until {first}."]]
 }
 
@@ -187,18 +181,18 @@ test "a TARGET from an alias has the half-month mark that it would have if typed
 ) {
   target = Form.readable.write(:provisional(p))
   typed = form.write(:provisional(p))
-  known: List<Text> = ["6344 P-L = {typed}"]
+  known = "6344 P-L = {typed}"
   today = p.dates().0.plus_days(each(-1, 0)) else panic("no such date")
 
-  expect marks_by_row(["6344 P-L"], known, today) == marks_by_row([target], [], today)
-  expect marks_by_row(["6344 P-L", typed], known, today) == marks_by_row([typed], [], today)
+  expect marks_by_row("6344 P-L", known, today) == marks_by_row(target, "", today)
+  expect marks_by_row("6344 P-L\n{typed}", known, today) == marks_by_row(typed, "", today)
 }
 
 test "an unreadable near miss is marked with what it's near" (meant: Designation) {
   for spelling in spellings(meant) {
     for typed in variants(spelling) {
       if forms.parse(typed) is not none or slip_between(typed, spelling) is none { continue }
-      mark = marks_by_row([typed], [spelling])[0].join("\n")
+      mark = marks_by_row(typed, spelling, far_future)[0].join("\n")
       expect mark.starts_with("Unreadable: ") and mark.ends_with(" Did you mean {spelling}?")
     }
   }
@@ -206,9 +200,9 @@ test "an unreadable near miss is marked with what it's near" (meant: Designation
 
 test "a known near miss is suggested, even if another layout would be readable" {
   reason = "Unreadable: years run from A800 to A924, then 1925 to 2099."
-  expect marks_by_row(["1890 AA"], []) == [["{reason} Did you mean A890 AA?"]]
-  expect marks_by_row(["1890 AA"], ["1980 AA"]) == [["{reason} Did you mean 1980 AA?"]]
-  expect marks_by_row(["1890 AA"], ["1980 AA", "A890 AA"])
+  expect marks_by_row("1890 AA") == [["{reason} Did you mean A890 AA?"]]
+  expect marks_by_row("1890 AA", "1980 AA") == [["{reason} Did you mean 1980 AA?"]]
+  expect marks_by_row("1890 AA", "1980 AA\nA890 AA")
     == [["{reason} Did you mean A890 AA or 1980 AA?"]]
 }
 
@@ -222,7 +216,8 @@ test "a listed target that's retyped in any other case is marked with its spelli
 
   for spelling in spellings(meant) + [lettered] {
     for typed in in_every_case(spelling).filter(each => each != spelling) {
-      [mark] = marks_by_row([typed], [spelling])[0] else panic("{typed} should have one mark")
+      [mark] =
+        marks_by_row(typed, spelling, far_future)[0] else panic("{typed} should have one mark")
       expect mark.starts_with("{typed} differs from {spelling}, ")
         or mark.ends_with(" Did you mean {spelling}?")
     }

@@ -1,15 +1,4 @@
-import ./alias_list
-
-const today = time.Date { year: 2027, month: 1, day: 16 }
-
-fn rows_for(list: Str, alias_text: Str = "") -> List<Row> {
-  aliases = alias_list.parse(alias_text)
-  rows(entries.from_list(list, aliases), aliases, today)
-}
-
-fn marks_for(list: Str, alias_text: Str = "") -> List<Text> {
-  rows_for(list, alias_text).flat_map(row => row.marks)
-}
+import ./test_setup { marks_by_row, marks_for, rows_for }
 
 test "a guess that's on either list is preferred" {
   reason = "Unreadable: the century is a capital I, J or K."
@@ -122,13 +111,13 @@ test "the other parts of a catalog form aren't judged, and aren't on the list" {
 }
 
 test "a name by itself has no near misses, but its number is on the list" {
-  expect rows_for("Eros\nO0433\nErso", "(433) Eros\n(434) Erso").map(row => row.marks)
+  expect marks_by_row("Eros\nO0433\nErso", "(433) Eros\n(434) Erso")
     == [[], [], ["O0433 differs from 00433, on this list, only by a look-alike character."]]
 }
 
 test "each designation that's in another row is marked once, in order, after the other marks" {
   list = "8 (2004 MN4)\n7 Iris (1956 PC)\n(7) 2004 MN4\n2092 YR4\nK04M04N\n1956 PC"
-  expect rows_for(list, "7 = 8 = 2092 YR4").map(row => row.marks) == [
+  expect marks_by_row(list, "7 = 8 = 2092 YR4") == [
     [
       "The aliases give this target more than one permanent number: also (8).",
       "2092 YR4 is from a half-month that doesn't begin until 2092-12-16.",
@@ -154,7 +143,7 @@ test "a designation is in another row if it equals or is linked to that row's ta
 
 test "two rows whose catalog forms have the same or linked designations are both marked" {
   (other, known) = each(("1956 PC", ""), ("A898 PA", "A898 PA = 1931 PH\n1931 PH = 1956 PC"))
-  expect rows_for("434 ({other})\n433 (1956 PC)", known).map(row => row.marks) == [
+  expect marks_by_row("434 ({other})\n433 (1956 PC)", known) == [
     ["1956 PC is in another row, and no alias links it to (433)."],
     ["{other} is in another row, and no alias links it to (434)."],
   ]

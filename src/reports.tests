@@ -1,7 +1,5 @@
-import ./alias_list
 import ./designation { Designation }
-
-const no_aliases = alias_list.parse("")
+import ./test_setup { no_aliases, read_lists, test_day }
 
 test "sort shows a line as typed, apart from its control characters" (
   meant: Designation,
@@ -66,11 +64,9 @@ test "a sorted list reads back as the same entries, with none spoiled or correct
     == entries.in_sequence(given).map(entry => entry.designation())
 }
 
-const today = time.Date { year: 2027, month: 1, day: 16 }
-
-fn queue_for(list: Str, alias_text: Str = "") -> Text {
-  aliases = alias_list.parse(alias_text)
-  reconcile(entries.from_list(list, aliases), aliases, today, :packed).output
+fn queue_for(list: Str, known: Str = "") -> Text {
+  (given, aliases) = read_lists(list, known)
+  reconcile(given, aliases, test_day, :packed).output
 }
 
 test "an unreadable entry's comment goes to no asteroid, even the one that it may mean" {

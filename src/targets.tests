@@ -1,5 +1,4 @@
-import ./alias_list
-import ./entries
+import ./test_setup { read_lists }
 
 // Each row has the two spellings of one designation, and the rows are in true sequence.
 const spellings: List<(Text, Text)> = [
@@ -34,7 +33,8 @@ fn lowest_linked_rows(links: [(Typed, Typed)]) -> List<Int> {
 }
 
 test "merging matches a simple model" (list: List<Typed>, links: List<(Typed, Typed)>) {
-  aliases = alias_list.parse(links.map(((a, b)) => "{a.spelling()} = {b.spelling()}").join("\n"))
+  known = links.map(((a, b)) => "{a.spelling()} = {b.spelling()}").join("\n")
+  (given, aliases) = read_lists(list.map(typed => typed.spelling()).join("\n"), known)
   lowest = lowest_linked_rows(links)
   listed_numbers = list.map(typed => Int(typed.row)).filter(row => row < 2)
   targets = lowest.map(first => listed_numbers.filter(row => lowest[row] == first).min() else first)
@@ -51,8 +51,7 @@ test "merging matches a simple model" (list: List<Typed>, links: List<(Typed, Ty
     }
   }
 
-  merged =
-    merge(entries.from_list(list.map(typed => typed.spelling()).join("\n"), aliases), aliases)
+  merged = merge(given, aliases)
   expect expected == merged.map(
     target => (some(target.designation), target.entries.filter_map(e => e.line_number))
   )
