@@ -1,5 +1,6 @@
 import ./alias_list
 import ./diagnosis
+import ./merge_model
 import ./readable
 
 // Returns the asteroid in its readable form, or else the reason.
@@ -54,21 +55,15 @@ fn numbers_called(name: Str, known: DrawnLines) -> List<Small> {
   Set.of(called.map(form => form.number)).keys().sorted()
 }
 
-// Gathers the lines that can be reached, for as many rounds as the longest chain could need.
-fn numbers_linked_to(unnumbered: Small, known: DrawnLines) -> List<Small> {
-  var numbers = Set<Small>(), designations = Set.of([unnumbered])
-  for _ in known {
-    for line in known {
-      (its_numbers, its_others) =
-        (line.map(form => form.number), line.filter_map(form => form.unnumbered))
-      if its_numbers.any(at => numbers.has(at)) or its_others.any(at => designations.has(at)) {
-        numbers.extend(its_numbers)
-        designations.extend(its_others)
-      }
-    }
-  }
+fn numbers_linked_to(unnumbered: Small, known: DrawnLines) -> List<Int> {
+  // The model has the four numbers, and then the four other designations.
+  alias_lines = known.map(line => {
+    numbers = line.map(form => Int(form.number))
+    numbers + line.filter_map(form => form.unnumbered).map(at => 4 + at)
+  })
 
-  numbers.keys().sorted()
+  firsts = merge_model.first_linked(8, alias_lines)
+  [0, 1, 2, 3].filter(number => firsts[number] == firsts[4 + unnumbered])
 }
 
 fn expected_answer(target: Drawn, known: DrawnLines) -> Text {

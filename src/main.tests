@@ -1,5 +1,6 @@
 // These tests run the real main on a simulated machine.
 import server/scenarios { CommandResult, run_command, start_command, write_file }
+import ./merge_model
 
 fn with_tool(scene: fn()) { scenarios.run(main, autostart: false, scene) }
 
@@ -882,30 +883,13 @@ fn typed_text(line: ListLine) -> Text {
   }
 }
 
-// Returns, for each asteroid, the first that the aliases join it to.
-fn first_of_each(known: AliasLines) -> List<Int> {
-  var firsts = List.filled_by(asteroids.size, at => Int(at))
-  for line in known {
-    joined = line.map(alias => firsts[alias.0])
-    lowest = joined.min() else continue
-    firsts = firsts.map(first => if joined.has(first) { lowest } else { first })
-  }
-
-  firsts
-}
-
 // Returns the cells of the table that reconcile should print. A mark is a row with one cell.
 fn expected_table(list: [ListLine], known: AliasLines) -> List<List<Text>> {
-  firsts = first_of_each(known)
-  has_two_numbers = firsts[1] == 0
-
-  // The second number is their row's TARGET if it's listed, and the first isn't.
+  alias_lines = known.map(line => line.map(alias => Int(alias.0)))
+  firsts = merge_model.first_linked(asteroids.size, alias_lines)
   listed_numbers = [0, 1].filter(at => list.any(line => line is :target(each, _) and each == at))
-  targets = firsts.map(first => if has_two_numbers and first == 0 and listed_numbers == [1] {
-    1
-  } else {
-    first
-  })
+  targets = merge_model.target_of_each(firsts, listed_numbers)
+  has_two_numbers = firsts[1] == 0
 
   var expected: List<List<Text>> = [["TARGET", "PACKED", "LISTED AS"]]
   for target, (readable_form, packed_form) in asteroids {

@@ -1,3 +1,4 @@
+import ./merge_model
 import ./test_setup { marks_by_row, marks_for, rows_for }
 
 test "a guess that's on either list is preferred" {
@@ -163,12 +164,7 @@ test "the rows that are said to share a designation match a model" (
   list: FewTyped,
   links: FewLinks,
 ) {
-  var first_linked = List.filled_by(pool.size, at => Int(at))
-  for (a, b) in links {
-    joined = [first_linked[a], first_linked[b]]
-    first_linked =
-      first_linked.map(first => if joined.has(first) { min(joined[0], joined[1]) } else { first })
-  }
+  first_linked = merge_model.first_linked(pool.size, links.map(((a, b)) => [a, b]))
 
   // What each readable entry stands for, and any designation that it has beside its number.
   var placed = List<(Int, Int?)>(), lines = List<Text>()
@@ -187,10 +183,8 @@ test "the rows that are said to share a designation match a model" (
   }
 
   numbers = placed.map(each => each.0).filter(at => at < 3)
-  by_row = placed.map(((meant, beside)) => {
-    lowest = numbers.filter(number => first_linked[number] == first_linked[meant]).min()
-    (lowest else first_linked[meant], beside)
-  })
+  row_of = merge_model.target_of_each(first_linked, numbers)
+  by_row = placed.map(((meant, beside)) => (row_of[meant], beside))
 
   var expected = List<Text>()
   for (row, beside) in by_row.sorted_by(each => each.0) {

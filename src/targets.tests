@@ -1,3 +1,4 @@
+import ./merge_model
 import ./test_setup { read_lists }
 
 // Each row has the two spellings of one designation, and the rows are in true sequence.
@@ -18,26 +19,12 @@ fn Typed.spelling(self) -> Text {
   if @is_packed { spellings[@row].1 } else { spellings[@row].0 }
 }
 
-// Spreads the lowest row along the links, for as many rounds as the longest chain could need.
-fn lowest_linked_rows(links: [(Typed, Typed)]) -> List<Int> {
-  var lowest = List.filled_by(spellings.size, row => Int(row))
-  for _ in spellings {
-    for (a, b) in links {
-      low = min(lowest[a.row], lowest[b.row])
-      lowest[a.row] = low
-      lowest[b.row] = low
-    }
-  }
-
-  lowest
-}
-
 test "merging matches a simple model" (list: List<Typed>, links: List<(Typed, Typed)>) {
   known = links.map(((a, b)) => "{a.spelling()} = {b.spelling()}").join("\n")
   (given, aliases) = read_lists(list.map(typed => typed.spelling()).join("\n"), known)
-  lowest = lowest_linked_rows(links)
+  firsts = merge_model.first_linked(spellings.size, links.map(((a, b)) => [a.row, b.row]))
   listed_numbers = list.map(typed => Int(typed.row)).filter(row => row < 2)
-  targets = lowest.map(first => listed_numbers.filter(row => lowest[row] == first).min() else first)
+  targets = merge_model.target_of_each(firsts, listed_numbers)
 
   var expected = List<(Designation?, List<Int>)>()
   for row, (spelling, _) in spellings {
