@@ -1,167 +1,37 @@
-// The marks, against a model that compares two spellings, where the code undoes slips in one.
+// The order of a row's marks, and those on its numbers and half-months. The other kinds are tested
+// in marks_near_misses.tests and marks_catalog_forms.tests.
 import ./designation { Provisional }
 import ./forms { Form }
-import ./test_setup { marks_by_row }
+import ./test_setup { marks_by_row, marks_for }
 
-// Every half-month has begun by this date.
-const far_future = time.Date { year: 2100, month: 1, day: 1 }
-const look_alike_pairs: [Str; 9] = ["0O", "0o", "1I", "1l", "Il", "IJ", "2Z", "5S", "8B"]
-
-fn spellings(meant: Designation) -> List<Text> {
-  var all: List<Text> = [Form.readable.write(meant), Form.packed.write(meant)]
-  if meant is :numbered(number) { _ = all.push_unique("{number}") }
-  all
+test "each designation that's in another row is marked once, in order, after the other marks" {
+  list = "8 (2004 MN4)\n7 Iris (1956 PC)\n(7) 2004 MN4\n2092 YR4\nK04M04N\n1956 PC"
+  expect marks_by_row(list, "7 = 8 = 2092 YR4") == [
+    [
+      "The aliases give this target more than one permanent number: also (8).",
+      "2092 YR4 is from a half-month that doesn't begin until 2092-12-16.",
+      "2004 MN4 is in another row, and no alias links it to (7).",
+      "1956 PC is in another row, and no alias links it to (7).",
+    ],
+    [],
+    [],
+  ]
 }
 
-fn slip_between(a: Str, b: Str) -> Text? {
-  if a.size != b.size { return none }
-  var differences = List<Int>()
-  for at in 0..a.size {
-    if a[at] != b[at] { differences.push(at) }
-  }
-
-  match differences {
-    [at] if a.equals_no_case_ascii(b) => "the case of a letter"
-    [_, _, ..] if a.equals_no_case_ascii(b) => "the case of several letters"
-    [at] if look_alike_pairs.any(pair => pair.has(a[at]) and pair.has(b[at])) =>
-      "a look-alike character"
-    [at, next] if next == at + 1 and a[at] == b[next] and a[next] == b[at] =>
-      "two swapped characters"
-    else => none
-  }
+test "aliases that link two permanent numbers are marked, where they affect a target" {
+  known = "434 = 1956 PC\n1956 PC = 00433 = 433"
+  expect marks_for(each("433", "1956 PC", "433\n434"), known)
+    == ["The aliases give this target more than one permanent number: also (434)."]
+  expect marks_for(each("434", "1956 PC\n434", "434 (1956 PC)"), known)
+    == ["The aliases give this target more than one permanent number: also (433)."]
+  expect marks_for("1", known).is_empty()
 }
 
-// Returns the marks that a readable `text` should get, in no particular order.
-fn near_misses(text: Str, listed: [Designation], known: [Designation]) -> List<Text> {
-  typed = forms.parse(text) else panic("not a designation")
-  var expected = List<Text>()
-  for other in listed + known {
-    source = if listed.has(other) { "on this list" } else { "in the aliases" }
-    for spelling in spellings(other) {
-      slip = slip_between(text, spelling) else continue
-      if typed is :numbered(_) and slip == "two swapped characters" { continue }
-      is_case_pair = text.equals_no_case_ascii(spelling) and listed.has(other) and known.has(other)
-      if known.has(typed) and not is_case_pair { continue }
-      _ = expected.push_unique("{text} differs from {spelling}, {source}, only by {slip}.")
-    }
-  }
-
-  expected
-}
-
-// Each of `known` is on a line by itself, so only equal designations merge.
-fn expect_just_the_near_misses(list: [Text], known: [Text]) {
-  listed = list.filter_map(text => forms.parse(text))
-  vouched = known.filter_map(text => forms.parse(text))
-  expected = Set.of(listed).keys().sorted_by(meant => meant.sequence_key()).map(meant => {
-    typed = Set.of(list.filter(text => forms.parse(text) == meant)).keys()
-    typed.flat_map(text => near_misses(text, listed, vouched)).sorted()
-  })
-
-  expect marks_by_row(list.join("\n"), known.join("\n"), far_future).map(found => found.sorted())
-    == expected
-}
-
-// Returns all that one character's change, loss or doubling, any one swap, or any change of case
-// makes of `text`.
-fn variants(text: Str) -> List<Text> {
-  var all = Set.of(in_every_case(text))
-  for at in 0..text.size {
-    (before, here, after) = (text[..at], text[at..at + 1], text[at + 1..])
-    for other in "0123456789ABCDEFGHIJKLMNOPQRSTUVWXYZabcdefghijklmnopqrstuvwxyz~_".chars {
-      all.add("{before}{other}{after}")
-    }
-
-    all.add(before + after)
-    all.add("{before}{here}{here}{after}")
-    for far in 0..after.size {
-      all.add("{before}{after[far..far + 1]}{after[..far]}{here}{after[far + 1..]}")
-    }
-  }
-
-  all.keys().filter(each => each != text and each.trim() == each)
-}
-
-fn readable_variants(text: Str) -> List<Text> {
-  variants(text).filter(each => forms.parse(each) is not none)
-}
-
-test "each look-alike pair is marked, both ways round and on either list" {
-  pair = each("0O", "0o", "1I", "1l", "Il", "IJ", "2Z", "5S", "8B")
-  (before, after) = each(("", "0433"), ("~AZ", "z"), ("K07T", "8A"), ("_QC000", ""))
-  (one, other) = ("{before}{pair[..1]}{after}", "{before}{pair[1..]}{after}")
-  (typed, meant) = each((one, other), (other, one))
-
-  expect marks_by_row(typed, meant)
-    == [["{typed} differs from {meant}, in the aliases, only by a look-alike character."]]
-  expect marks_by_row("{typed}\n{meant}", meant).flat_map(found => found)
-    == ["{typed} differs from {meant}, on this list, only by a look-alike character."]
-}
-
-test "a valid target is marked just if it's a near miss" (meant: Designation) {
-  for spelling in spellings(meant) {
-    neighbors = readable_variants(spelling)
-    for typed in neighbors { expect_just_the_near_misses([typed], [spellings(meant)[0]]) }
-  }
-}
-
-type Place = list | aliases | both
-
-test "a list of close neighbors has just the marks that it should" (
-  first: Designation,
-  steps: List<(u8, u16, Place)>,
-) {
-  var all: List<Text> = spellings(first), list = List<Text>(), known = List<Text>()
-  for (from, choice, place) in steps.first_items(12) {
-    start = all[Int(from) % all.size]
-    near = readable_variants(start)
-      .filter(each => choice % 4 == 0 or slip_between(start, each) is not none)
-    text = if near.is_empty() { start } else { near[Int(choice / 4) % near.size] }
-    all.extend(spellings(forms.parse(text) else panic("not a designation")))
-    if place != :aliases { list.push(text) }
-    if place != :list { known.push(text) }
-  }
-
-  expect_just_the_near_misses(list + [all[0]], known)
-}
-
-test "a pair that differs only in case is marked, unless it's typed readably or linked" (
-  meant: Designation,
-  typed_as: (Form, Form),
-) {
-  for one in [Form.packed.write(meant), "~0aBc"] {
-    for other in in_every_case(one).filter(each => each != one) {
-      [a, b] = [one, other].filter_map(text => forms.parse(text)) else continue
-      list = [typed_as.0.write(a), typed_as.1.write(b)]
-      expect_just_the_near_misses(list, [one, other])
-      expect_just_the_near_misses(list, [one])
-      expect_just_the_near_misses(list[..1], [one, other])
-      linked = marks_by_row(list.join("\n"), "{one} = {other}", far_future)
-      expect linked[0].all(mark => not mark.contains("differs"))
-    }
-  }
-}
-
-test "every neighbor of a sample of each spelling is marked just if it's a near miss" {
-  meant = each(
-    "(1258)",
-    "50812",
-    "I1085",
-    "~0oIl",
-    "~1J2Z",
-    "A901 BS25",
-    "2015 YB",
-    "2018 SZ52",
-    "I98BI0S",
-    "J52Sl1Z",
-    "_1SoO8B",
-    "1258 T-1",
-    "T2S1058",
-  )
-  for typed in readable_variants(meant) {
-    expect_just_the_near_misses([typed], [meant])
-    expect_just_the_near_misses([typed, meant], [])
-  }
+test "a half-month that hasn't begun is marked" {
+  expect marks_for("2026 YZ\n2027 AC\n2027 BD").is_empty()
+  expect marks_for("K27C00A")
+    == ["K27C00A is from a half-month that doesn't begin until 2027-02-01."]
+  expect marks_for("2099 YZ", "2099 YZ").size == 1
 }
 
 test "a half-month is marked until the day that it begins" (p: Provisional, form: Form) {
@@ -186,46 +56,4 @@ test "a TARGET from an alias has the half-month mark that it would have if typed
 
   expect marks_by_row("6344 P-L", known, today) == marks_by_row(target, "", today)
   expect marks_by_row("6344 P-L\n{typed}", known, today) == marks_by_row(typed, "", today)
-}
-
-test "an unreadable near miss is marked with what it's near" (meant: Designation) {
-  for spelling in spellings(meant) {
-    for typed in variants(spelling) {
-      if forms.parse(typed) is not none or slip_between(typed, spelling) is none { continue }
-      mark = marks_by_row(typed, spelling, far_future)[0].join("\n")
-      expect mark.starts_with("Unreadable: ") and mark.ends_with(" Did you mean {spelling}?")
-    }
-  }
-}
-
-test "a known near miss is suggested, even if another layout would be readable" {
-  reason = "Unreadable: years run from A800 to A924, then 1925 to 2099."
-  expect marks_by_row("1890 AA") == [["{reason} Did you mean A890 AA?"]]
-  expect marks_by_row("1890 AA", "1980 AA") == [["{reason} Did you mean 1980 AA?"]]
-  expect marks_by_row("1890 AA", "1980 AA\nA890 AA")
-    == [["{reason} Did you mean A890 AA or 1980 AA?"]]
-}
-
-test "a listed target that's retyped in any other case is marked with its spelling" (
-  meant: Designation,
-  extended: (Bool, u32),
-) {
-  // The extended forms have the most letters, so each run tries one.
-  var lettered: Text = if extended.0 { "~" } else { "_QC" }
-  for byte in extended.1.be_bytes() { lettered.push("AaEeIiLlOoZz07"[Int(byte) % 14]) }
-
-  for spelling in spellings(meant) + [lettered] {
-    for typed in in_every_case(spelling).filter(each => each != spelling) {
-      [mark] =
-        marks_by_row(typed, spelling, far_future)[0] else panic("{typed} should have one mark")
-      expect mark.starts_with("{typed} differs from {spelling}, ")
-        or mark.ends_with(" Did you mean {spelling}?")
-    }
-  }
-}
-
-fn in_every_case(text: Str) -> List<Text> {
-  if text.is_empty() { return [""] }
-  firsts = Set.of([text[..1].upper_ascii(), text[..1].lower_ascii()]).keys()
-  in_every_case(text[1..]).flat_map(rest => firsts.map(first => first + rest))
 }
