@@ -1,8 +1,18 @@
 // These tests run the real main on a simulated machine.
 import server/scenarios { CommandResult, run_command, start_command, write_file }
-import ./merge_model
 
-fn with_tool(scene: fn()) { scenarios.run(main, autostart: false, scene) }
+pub fn with_tool(scene: fn()) { scenarios.run(main, autostart: false, scene) }
+
+pub const sample_aliases = """
+  (433) Eros = A898 PA = 1956 PC # bright
+   99942 Apophis (2004 MN4)
+  101955 Bennu (1999 RQ36)
+  85 Io (A865 SA)
+  3552 Don Quixote (1983 SA)
+  (2024 YR4)
+  2014 UR116 = 2008 XB
+
+  """
 
 test "convert prints each designation in its other form" with scenarios {
   with_tool(() => {
@@ -212,50 +222,6 @@ test "reconcile merges equal and linked targets" with scenarios {
   })
 }
 
-test "reconcile marks likely typing errors, and exits with 1" with scenarios {
-  with_tool(() => {
-    expect run_command("reconcile", input: "1998 SI\n2098 SQ\nK07TF8A\n2007 TA418\n")
-      == CommandResult {
-        exit_code: 1,
-        stdout: """
-          TARGET      PACKED   LISTED AS
-          2007 TA158  K07TF8A  K07TF8A (line 3)
-            ! K07TF8A differs from K07Tf8A, on this list, only by the case of a letter.
-          2007 TA418  K07Tf8A  2007 TA418 (line 4)
-          2098 SQ     K98S00Q  2098 SQ (line 2)
-            ! 2098 SQ is from a half-month that doesn't begin until 2098-09-16.
-          ?           ?        1998 SI (line 1)
-            ! Unreadable: the half-month and order letters skip I. Did you mean 1998 SJ?
-
-          """,
-        stderr: "asteroids: 3 targets, 0 duplicates merged, 2 doubtful, 1 unreadable\n",
-      }
-  })
-}
-
-test "reconcile marks near misses of the aliases, and guesses by them" with scenarios {
-  with_tool(() => {
-    write_file("known", "433\n2007 TA418\n")
-    expect run_command("reconcile -a known", input: "O0433\n2007 AT418\n12\n21\nk07tf8a\n")
-      == CommandResult {
-        exit_code: 1,
-        stdout: """
-          TARGET      PACKED   LISTED AS
-          (12)        00012    12 (line 3)
-          (21)        00021    21 (line 4)
-          (240433)    O0433    O0433 (line 1)
-            ! O0433 differs from 00433, in the aliases, only by a look-alike character.
-          2007 AT418  K07Af8T  2007 AT418 (line 2)
-            ! 2007 AT418 differs from 2007 TA418, in the aliases, only by two swapped characters.
-          ?           ?        k07tf8a (line 5)
-            ! Unreadable: the century is a capital I, J or K. Did you mean K07Tf8A?
-
-          """,
-        stderr: "asteroids: 4 targets, 0 duplicates merged, 2 doubtful, 1 unreadable\n",
-      }
-  })
-}
-
 test "either list may begin with two byte order marks, but not with three" with scenarios {
   count = each(1, 2, 3)
   list = "\u{feff}".repeat(count) + "433\n"
@@ -315,17 +281,6 @@ test "bytes that aren't UTF-8 neither end a line nor hide the end of one" with s
   })
 }
 
-test "a half-month begins at midnight UTC, by the machine's clock" with scenarios {
-  midnight = time.Date { year: 2040, month: 3, day: 16 }.start_of_day()
-  with_tool(() => {
-    scenarios.move_clock(midnight - Clock.now() - 1m)
-    expect run_command("reconcile", input: "2040 FA").exit_code == 1
-
-    scenarios.move_clock(2m)
-    expect run_command("reconcile", input: "2040 FA").exit_code == 0
-  })
-}
-
 test "reconcile prints no targets if the alias list is missing or damaged" with scenarios {
   with_tool(() => {
     expect run_command("reconcile -a known", input: "433")
@@ -337,16 +292,6 @@ test "reconcile prints no targets if the alias list is missing or damaged" with 
     expect refused.stderr.starts_with("asteroids: alias list, line 2: can't read \"Eros\"")
   })
 }
-
-const named_aliases = """
-  (433) Eros = A898 PA = 1956 PC
-   99942 Apophis (2004 MN4)
-  101955 Bennu (1999 RQ36)
-  85 Io (A865 SA)
-  3552 Don Quixote (1983 SA)
-  (2024 YR4)
-
-  """
 
 test "convert writes just what a catalog form stands for" with scenarios {
   typed = [
@@ -388,7 +333,7 @@ test "convert writes just what a catalog form stands for" with scenarios {
 test "convert uses the aliases only to look up names and find faults" with scenarios {
   typed = "bennu Io 'Don Quixote' '2004 MN4' '(2004 MN4)' K04M04N '(433) EROS' '433 (1956 PC)'"
   with_tool(() => {
-    write_file("known", named_aliases)
+    write_file("known", sample_aliases)
     expect run_command("convert -a known {typed} 1566 Icarus 4179 Eros") == CommandResult {
       exit_code: 1,
       stdout: "A1955\n00085\n03552\nK04M04N\nK04M04N\n2004 MN4\n00433\n00433\n01566\n?\n",
@@ -401,7 +346,7 @@ test "convert uses the aliases only to look up names and find faults" with scena
 
 test "explain writes just what a name or a catalog form stands for" with scenarios {
   with_tool(() => {
-    write_file("known", named_aliases)
+    write_file("known", sample_aliases)
     expect run_command("explain -a known Eros '(101955) 1999 RQ36'") == CommandResult {
       stdout: """
         (433) is a permanent number, packed as 00433
@@ -422,7 +367,7 @@ test "sort goes by what a name or a catalog form stands for, and shows it as typ
   stdout = "eros\n(433) Eros # V\n00433\n99942 Apophis\nBennu # 60 s\n2004 MN4\n2007 TZ1\n"
     + "(2007 TA10)\n"
   with_tool(() => {
-    write_file("known", named_aliases)
+    write_file("known", sample_aliases)
     expect run_command("sort --aliases known", input) == CommandResult { stdout }
   })
 }
@@ -432,7 +377,7 @@ test "reconcile merges names and catalog forms, and gives each fault its reason"
     + "(85) Eros\n(433) Erso\n99924 (2004 MN4)\n"
   with_tool(() => {
     write_file("night", night)
-    write_file("known", named_aliases + "(1566) Icarus\n(1656) Icarus\n")
+    write_file("known", sample_aliases + "(1566) Icarus\n(1656) Icarus\n")
     expect run_command("reconcile night -a known") == CommandResult {
       exit_code: 1,
       stdout: """
@@ -457,86 +402,13 @@ test "reconcile merges names and catalog forms, and gives each fault its reason"
   })
 }
 
-test "a catalog form on the target list links nothing, and teaches no name" with scenarios {
-  input = "99942 Apophis (2004 MN4)\nK04M04N\n(99942) 2004 MN4\nApophis\n(101955) 1999 RQ36\n"
-    + "(2092 YR4)\n"
-  with_tool(() => {
-    expect run_command("reconcile", input) == CommandResult {
-      exit_code: 1,
-      stdout: """
-        TARGET    PACKED   LISTED AS
-        (99942)   99942    99942 Apophis (2004 MN4) (line 1), (99942) 2004 MN4 (line 3)
-          ! 2004 MN4 is in another row, and no alias links it to (99942).
-        (101955)  A1955    (101955) 1999 RQ36 (line 5)
-        2004 MN4  K04M04N  K04M04N (line 2)
-        2092 YR4  K92Y04R  (2092 YR4) (line 6)
-          ! 2092 YR4 is from a half-month that doesn't begin until 2092-12-16.
-        ?         ?        Apophis (line 4)
-          ! Unreadable: no alias gives that name.
-
-        """,
-      stderr: "asteroids: 4 targets, 1 duplicate merged, 2 doubtful, 1 unreadable\n",
-    }
-  })
-}
-
-test "two numbers with one designation are both marked, and don't merge" with scenarios {
-  input = "99942 (2004 MN4) # 60 s\n99924 (2004 MN4)\n(99942) 2004 MN4\n(433) 1956 PC\n"
-    + "433 Eros (1956 PC)\n"
-  with_tool(() => {
-    expect run_command("reconcile", input) == CommandResult {
-      exit_code: 1,
-      stdout: """
-        TARGET   PACKED  LISTED AS
-        (433)    00433   (433) 1956 PC (line 4), 433 Eros (1956 PC) (line 5)
-        (99924)  99924   99924 (2004 MN4) (line 2)
-          ! 2004 MN4 is in another row, and no alias links it to (99924).
-        (99942)  99942   99942 (2004 MN4) (line 1), (99942) 2004 MN4 (line 3)
-          ! 2004 MN4 is in another row, and no alias links it to (99942).
-
-        """,
-      stderr: "asteroids: 3 targets, 2 duplicates merged, 2 doubtful, 0 unreadable\n",
-    }
-  })
-}
-
-const commented_aliases = """
-  (433) Eros = A898 PA = 1956 PC # bright
-  99942 Apophis (2004 MN4)
-  101955 Bennu (1999 RQ36)
-  2014 UR116 = 2008 XB
-
-  """
-
-test "a linked designation in another row's form counts, unless it's unreadable" with scenarios {
-  input = "(5001) 2014 UR116\n(5010) 2008 XB\n(163899) 2003 SD220\n(85) Eros (2003 SD220)\n"
-  with_tool(() => {
-    write_file("known", commented_aliases)
-    expect run_command("reconcile -a known", input) == CommandResult {
-      exit_code: 1,
-      stdout: """
-        TARGET    PACKED  LISTED AS
-        (5001)    05001   (5001) 2014 UR116 (line 1)
-          ! 2014 UR116 is in another row, and no alias links it to (5001).
-        (5010)    05010   (5010) 2008 XB (line 2)
-          ! 2008 XB is in another row, and no alias links it to (5010).
-        (163899)  G3899   (163899) 2003 SD220 (line 3)
-        ?         ?       (85) Eros (2003 SD220) (line 4)
-          ! Unreadable: the aliases give that name to (433).
-
-        """,
-      stderr: "asteroids: 3 targets, 0 duplicates merged, 2 doubtful, 1 unreadable\n",
-    }
-  })
-}
-
 test "reconcile --to prints each asteroid with the comments of its entries" with scenarios {
   night = "# Tonight\n2007 TA10\nApophis # priority 1\n2040 P-L\n1956 PC\n2007 TZ1 # R filter\n"
     + "K04M04N # 60 s\n(101955) 1999 RQ36\nK07Tf8A # faint\n2014 UR116 # 300 s\n00433\n"
   stderr = "asteroids: 8 targets, 2 duplicates merged, 0 doubtful, 0 unreadable\n"
   with_tool(() => {
     write_file("night", night)
-    write_file("known", commented_aliases)
+    write_file("known", sample_aliases)
     expect run_command("reconcile night -a known --to packed") == CommandResult {
       stdout: "00433\n99942 # priority 1; 60 s\nA1955\nK07T01Z # R filter\nK07T10A\n"
         + "K07Tf8A # faint\nK08X00B # 300 s\nPLS2040\n",
@@ -599,195 +471,6 @@ test "a slip in the aliases doesn't replace a number that's listed" with scenari
       run_command("reconcile -a known --to packed", input: "99942 # 60 s\n99930\nK04M04N # V\n")
     expect done.stdout == "99930\n99942 # 60 s; V\n"
     expect done.exit_code == 1 and done.stderr.contains("permanent number: also (99924).")
-  })
-}
-
-test "a row has its lowest listed number, and its mark has the others in sequence" with scenarios {
-  with_tool(() => {
-    write_file("known", "(433) Eros = 434 = 432\n5010 = 5001 = 2014 UR116\n710 = 701 = 720\n")
-    expect run_command("reconcile -a known", input: "434\nEros\n2014 UR116\n00720\n705\n")
-      == CommandResult {
-        exit_code: 1,
-        stdout: """
-          TARGET  PACKED  LISTED AS
-          (433)   00433   434 (line 1), Eros (line 2)
-            ! The aliases give this target more than one permanent number: also (432), (434).
-          (705)   00705   705 (line 5)
-          (720)   00720   00720 (line 4)
-            ! The aliases give this target more than one permanent number: also (701), (710).
-          (5001)  05001   2014 UR116 (line 3)
-            ! The aliases give this target more than one permanent number: also (5010).
-
-          """,
-        stderr: "asteroids: 4 targets, 1 duplicate merged, 3 doubtful, 0 unreadable\n",
-      }
-  })
-}
-
-test "a stray word doesn't hide a wrong number, and a heading is marked" with scenarios {
-  input = "99924 Apophis tonight\n(99942) APOPHIS\n2876 Steins\n8 January\n(8) JANUARY\n"
-    + "99924 Apophis\n1656 Icarus (1949 MA)\n1949 MA\n4179\n"
-  with_tool(() => {
-    write_file("known", "99942 Apophis (2004 MN4)\n(2867) Šteins\n1566 = 1656\n")
-    expect run_command("reconcile -a known", input) == CommandResult {
-      exit_code: 1,
-      stdout: """
-        TARGET   PACKED   LISTED AS
-        (8)      00008    8 January (line 4), (8) JANUARY (line 5)
-          ! No alias gives the name January to (8).
-        (1656)   01656    1656 Icarus (1949 MA) (line 7)
-          ! The aliases give this target more than one permanent number: also (1566).
-          ! 1949 MA is in another row, and no alias links it to (1656).
-          ! No alias gives the name Icarus to (1656).
-        (2876)   02876    2876 Steins (line 3)
-          ! No alias gives the name Steins to (2876).
-        (4179)   04179    4179 (line 9)
-        (99924)  99924    99924 Apophis tonight (line 1)
-          ! No alias gives the name Apophis tonight to (99924).
-        (99942)  99942    (99942) APOPHIS (line 2)
-        1949 MA  J49M00A  1949 MA (line 8)
-        ?        ?        99924 Apophis (line 6)
-          ! Unreadable: the aliases give that name to (99942).
-
-        """,
-      stderr: "asteroids: 7 targets, 1 duplicate merged, 4 doubtful, 1 unreadable\n",
-    }
-  })
-}
-
-const close_aliases = "101955 Bennu\n361955\n2007 TA418\n2007 TA158\n2004 MN4\n2004 NM4\n100017\n"
-  + "360017\n2008 TA418 = 2008 TA158\n"
-
-test "a full catalog doesn't hide a slip of case" with scenarios {
-  input = "A1955\na1955\nK07Tf8A\n2007 TA158\n2004 MN4\n2004 NM4\na0017\nK08Tf8A\nK08TF8A\n"
-  with_tool(() => {
-    write_file("known", close_aliases)
-    expect run_command("reconcile -a known", input) == CommandResult {
-      exit_code: 1,
-      stdout: """
-        TARGET      PACKED   LISTED AS
-        (101955)    A1955    A1955 (line 1)
-          ! A1955 differs from a1955, on this list, only by the case of a letter.
-        (360017)    a0017    a0017 (line 7)
-        (361955)    a1955    a1955 (line 2)
-          ! a1955 differs from A1955, on this list, only by the case of a letter.
-        2004 MN4    K04M04N  2004 MN4 (line 5)
-        2004 NM4    K04N04M  2004 NM4 (line 6)
-        2007 TA158  K07TF8A  2007 TA158 (line 4)
-        2007 TA418  K07Tf8A  K07Tf8A (line 3)
-          ! K07Tf8A differs from K07TF8A, on this list, only by the case of a letter.
-        2008 TA158  K08TF8A  K08Tf8A (line 8), K08TF8A (line 9)
-
-        """,
-      stderr: "asteroids: 8 targets, 1 duplicate merged, 3 doubtful, 0 unreadable\n",
-    }
-  })
-}
-
-test "readable forms vouch for a pair, and the aliases for each of their names" with scenarios {
-  input = "361955 # R\n101955 Bennu # V\n2867 Steins\n(2867) Šteins # 60 s\n"
-  with_tool(() => {
-    write_file("known", close_aliases + "(2867) Šteins = (2867) Steins\n")
-    expect run_command("reconcile -a known --to packed", input) == CommandResult {
-      stdout: "02867 # 60 s\nA1955 # V\na1955 # R\n",
-      stderr: "asteroids: 3 targets, 1 duplicate merged, 0 doubtful, 0 unreadable\n",
-    }
-  })
-}
-
-test "names that disagree are marked, where the aliases give none" with scenarios {
-  input = "99942 Apophis # a\n(99924) APOPHIS\n99942 Bennu # b\n433 Eros\n(433) EROS\n8 January\n"
-    + "Eros\n(99942) apophis\n"
-  command = each("reconcile", "reconcile -a known")
-  with_tool(() => {
-    write_file("known", "99942 (2004 MN4)\n")
-    expect run_command(command, input) == CommandResult {
-      exit_code: 1,
-      stdout: """
-        TARGET   PACKED  LISTED AS
-        (8)      00008   8 January (line 6)
-        (433)    00433   433 Eros (line 4), (433) EROS (line 5)
-        (99924)  99924   (99924) APOPHIS (line 2)
-          ! APOPHIS is also the name in another row.
-        (99942)  99942   99942 Apophis (line 1), 99942 Bennu (line 3), (99942) apophis (line 8)
-          ! Apophis is also the name in another row.
-          ! This target is listed under more than one name.
-        ?        ?       Eros (line 7)
-          ! Unreadable: no alias gives that name.
-
-        """,
-      stderr: "asteroids: 4 targets, 3 duplicates merged, 2 doubtful, 1 unreadable\n",
-    }
-  })
-}
-
-test "a TARGET whose half-month hasn't begun is marked, once" with scenarios {
-  with_tool(() => {
-    write_file(
-      "known",
-      "6344 P-L = 2070 RR9\n2040 P-L = 2092 YR4\n433 = 2091 AA\n2081 AB = 2080 DC\n",
-    )
-    expect run_command("reconcile -a known", input: "6344 P-L\nPLS2040\nK92Y04R\n433\n2081 AB\n")
-      == CommandResult {
-        exit_code: 1,
-        stdout: """
-          TARGET    PACKED   LISTED AS
-          (433)     00433    433 (line 4)
-          2070 RR9  K70R09R  6344 P-L (line 1)
-            ! 2070 RR9 is from a half-month that doesn't begin until 2070-09-01.
-          2080 DC   K80D00C  2081 AB (line 5)
-            ! 2081 AB is from a half-month that doesn't begin until 2081-01-01.
-            ! 2080 DC is from a half-month that doesn't begin until 2080-02-16.
-          2092 YR4  K92Y04R  PLS2040 (line 2), K92Y04R (line 3)
-            ! K92Y04R is from a half-month that doesn't begin until 2092-12-16.
-
-          """,
-        stderr: "asteroids: 4 targets, 1 duplicate merged, 3 doubtful, 0 unreadable\n",
-      }
-  })
-}
-
-test "a name is spelled as it was first typed with each number" with scenarios {
-  input = "a1955\n1999 RQ36\n1566 Icarus\n(1656) ICARUS\n"
-  with_tool(() => {
-    write_file("known", "101955 Bennu (1999 RQ36)\n361955\n1566 = 1656\n")
-    expect run_command("reconcile -a known", input) == CommandResult {
-      exit_code: 1,
-      stdout: """
-        TARGET    PACKED  LISTED AS
-        (1566)    01566   1566 Icarus (line 3), (1656) ICARUS (line 4)
-          ! The aliases give this target more than one permanent number: also (1656).
-          ! No alias gives the name Icarus to (1566).
-          ! No alias gives the name ICARUS to (1656).
-        (101955)  A1955   1999 RQ36 (line 2)
-        (361955)  a1955   a1955 (line 1)
-
-        """,
-      stderr: "asteroids: 3 targets, 1 duplicate merged, 1 doubtful, 0 unreadable\n",
-    }
-  })
-}
-
-test "a row's marks come in order, from its numbers to its names" with scenarios {
-  input = "(8) Iris (1956 PC)\nA0007\n2092 YR4\n360007\n1956 PC\n"
-  with_tool(() => {
-    write_file("known", "100007 = 8 = 2092 YR4\n360007\n(433) Eros\n")
-    expect run_command("reconcile -a known", input) == CommandResult {
-      exit_code: 1,
-      stdout: """
-        TARGET    PACKED   LISTED AS
-        (8)       00008    (8) Iris (1956 PC) (line 1), A0007 (line 2), 2092 YR4 (line 3)
-          ! The aliases give this target more than one permanent number: also (100007).
-          ! A0007 differs from a0007, on this list, only by the case of a letter.
-          ! 2092 YR4 is from a half-month that doesn't begin until 2092-12-16.
-          ! 1956 PC is in another row, and no alias links it to (8).
-          ! No alias gives the name Iris to (8).
-        (360007)  a0007    360007 (line 4)
-        1956 PC   J56P00C  1956 PC (line 5)
-
-        """,
-      stderr: "asteroids: 3 targets, 2 duplicates merged, 1 doubtful, 0 unreadable\n",
-    }
   })
 }
 
@@ -854,122 +537,4 @@ test "a reader that goes away ends the tool with 141" with scenarios {
     process.close_output()
     expect process.wait_for_exit(1m) == 141
   })
-}
-
-// Each has a readable form and a packed one. They're in true sequence, and none is a near miss.
-const asteroids: List<(Text, Text)> = [
-  ("(433)", "00433"),
-  ("(100345)", "A0345"),
-  ("A898 PA", "I98P00A"),
-  ("2007 TZ1", "K07T01Z"),
-  ("2007 TA418", "K07Tf8A"),
-  ("2040 P-L", "PLS2040"),
-]
-
-type Asteroid = Int where 0 <= it < 6
-type ListLine = target(Asteroid, Form) | unreadable | comment
-type AliasLine = List<(Asteroid, Form)> where it.size <= 3
-type AliasLines = List<AliasLine> where it.size <= 4
-
-fn spelled(asteroid: Asteroid, form: Form) -> Text {
-  if form == :readable { asteroids[asteroid].0 } else { asteroids[asteroid].1 }
-}
-
-fn typed_text(line: ListLine) -> Text {
-  match line {
-    :target(asteroid, form) => spelled(asteroid, form)
-    :unreadable => "2007 TA0"
-    :comment => "# 433"
-  }
-}
-
-// Returns the cells of the table that reconcile should print. A mark is a row with one cell.
-fn expected_table(list: [ListLine], known: AliasLines) -> List<List<Text>> {
-  alias_lines = known.map(line => line.map(alias => Int(alias.0)))
-  firsts = merge_model.first_linked(asteroids.size, alias_lines)
-  listed_numbers = [0, 1].filter(at => list.any(line => line is :target(each, _) and each == at))
-  targets = merge_model.target_of_each(firsts, listed_numbers)
-  has_two_numbers = firsts[1] == 0
-
-  var expected: List<List<Text>> = [["TARGET", "PACKED", "LISTED AS"]]
-  for target, (readable_form, packed_form) in asteroids {
-    var numbers = Map<Text, List<Text>>()
-    for at, line in list {
-      if line is :target(asteroid, form) and targets[asteroid] == target {
-        numbers.get_or_insert(spelled(asteroid, form), []).push("{at + 1}")
-      }
-    }
-
-    if numbers.is_empty() { continue }
-    var listed = List<Text>()
-    for text, all in numbers {
-      listed.push("{text} (line{if all.size > 1 { "s" } else { "" }} {all.join(", ")})")
-    }
-
-    expected.push([readable_form, packed_form, listed.join(", ")])
-    if has_two_numbers and target <= 1 {
-      other = asteroids[1 - target].0
-      expected.push([
-        "! The aliases give this target more than one permanent number: also {other}.",
-      ])
-    }
-  }
-
-  for at, line in list {
-    if line != :unreadable { continue }
-    expected.push(["?", "?", "2007 TA0 (line {at + 1})"])
-    expected.push(["! Unreadable: a cycle count never begins with 0. Did you mean 2007 TA?"])
-  }
-
-  expected
-}
-
-test "reconcile agrees with a model, from the files to the exit code" (
-  list: List<ListLine>,
-  known: AliasLines,
-) with scenarios {
-  expected = expected_table(list, known)
-  unreadable = list.count(line => line == :unreadable)
-  marks = expected.count(row => row.size == 1)
-  merged = expected.size - 1 - marks - unreadable
-
-  with_tool(() => {
-    write_file("tonight", list.map(line => typed_text(line)).join("\n"))
-    write_file(
-      "known",
-      known.map(line => line.map(alias => spelled(alias.0, alias.1)).join(" = ")).join("\n"),
-    )
-    done = run_command("reconcile tonight --aliases known")
-
-    expect done.stdout.lines().map(line => cells_of(line)) == expected
-    expect done.stderr.words().filter_map(word => word.to_int()) == [
-      merged,
-      list.count(line => line is :target(_, _)) - merged,
-      marks - unreadable,
-      unreadable,
-    ]
-    expect done.exit_code == if marks > 0 { 1 } else { 0 }
-
-    (form, column) = each(("readable", 0), ("packed", 1))
-    queue = run_command("reconcile tonight --aliases known --to {form}")
-    expect queue.stdout.lines().map(line => copy line)
-      == expected[1..].filter(row => row.size == 3 and row[0] != "?").map(row => row[column])
-    expect queue.exit_code == done.exit_code
-    expect queue.stderr.lines().map(line => cells_of(line))
-      == marked_rows(expected) + [[done.stderr.trim()]]
-  })
-}
-
-// Returns what a list should come with on standard error, before the summary.
-fn marked_rows(expected: [List<Text>]) -> List<List<Text>> {
-  var marked = List<List<Text>>()
-  for at, row in expected {
-    if row.size == 1 { marked.extend(expected[at - 1..at + 1]) }
-  }
-
-  if marked.is_empty() { [] } else { [["asteroids: check these rows:"], expected[0]] + marked }
-}
-
-fn cells_of(line: Str) -> List<Text> {
-  line.split_text("  ").map(cell => copy cell.trim()).filter(cell => cell != "")
 }
