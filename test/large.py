@@ -3,11 +3,10 @@
 
 The expected packed forms come from counting through the alphabets, and not from arithmetic.
 """
-import os
-import random
 import string
-import subprocess
 from itertools import chain, cycle, islice, product
+
+from runner import run, shuffled
 
 DIGITS = string.digits
 BASE_62 = DIGITS + string.ascii_uppercase + string.ascii_lowercase
@@ -32,46 +31,34 @@ def half_month_of_2007(letter):
     return zip(written, forms)
 
 
-def run(arguments, lines, exit_code=0):
-    command = [os.environ["PROGRAM"], *arguments.split()]
-    done = subprocess.run(command, input="\n".join(lines), capture_output=True, encoding="utf-8")
-    assert done.returncode == exit_code, (arguments, done.returncode, done.stderr[:500])
-    return done.stdout.splitlines()
-
-
-def shuffled(lines):
-    return random.Random(1).sample(lines, len(lines))
-
-
 pairs = numbers(700_000) + [pair for letter in LETTERS[:24] for pair in half_month_of_2007(letter)]
 readable, packed = map(list, zip(*pairs))
 
-assert run("convert", readable) == packed
-assert run("convert", packed) == readable
+assert run("convert", readable).stdout == packed
+assert run("convert", packed).stdout == readable
 
 mixed = [pair[index % 2] for index, pair in enumerate(pairs)]
-assert run("sort", shuffled(mixed)) == mixed
+assert run("sort", shuffled(mixed)).stdout == mixed
 
 # With no LF at all, each comment still ends with its line.
 ends = cycle("\r\v\f\x85\u2028\u2029")
-assert run("convert", ["".join(f"{form} # Å{next(ends)}" for form in readable)]) == packed
+without_lf = "".join(f"{form} # Å{next(ends)}" for form in readable)
+assert run("convert", [without_lf]).stdout == packed
 
-assert run("convert" + " 2024 YR 4 2007 T0418 433" * 10_000, [], exit_code=1) == [
+assert run("convert" + " 2024 YR 4 2007 T0418 433" * 10_000, [], exit_code=1).stdout == [
     "?", "?", "00433"
 ] * 10_000
 
-headings = [line for line in run("explain", mixed[::11]) if "packed as" in line]
+headings = [line for line in run("explain", mixed[::11]).stdout if "packed as" in line]
 assert [heading.split()[-1] for heading in headings] == packed[::11]
 
 # One long chain links every provisional designation to the last number.
-with open("aliases", "w") as file:
-    links = [f"{a} = {b}" for a, b in zip(readable[699_999:], packed[700_000:])]
-    file.write("\n".join(shuffled(links)))
-rows = run("reconcile --aliases aliases", shuffled(readable))[1:]
+links = [f"{a} = {b}" for a, b in zip(readable[699_999:], packed[700_000:])]
+rows = run("reconcile", shuffled(readable), aliases=shuffled(links)).stdout[1:]
 assert [tuple(row.split()[:2]) for row in rows] == pairs[:700_000]
 assert rows[-1].count("(line ") == len(links) + 1
 
-assert len(run("reconcile", ["K" * 10_000_000, *readable[:1000]], exit_code=1)) == 1003
+assert len(run("reconcile", ["K" * 10_000_000, *readable[:1000]], exit_code=1).stdout) == 1003
 
 # A catalog of 900,000 lines is an alias list.
 count = 900_000
@@ -79,14 +66,12 @@ numbered, numbered_packed = map(list, zip(*numbers(count)))
 names = list(islice(spelled(string.ascii_uppercase, *[string.ascii_lowercase] * 4), count))
 provisional = spelled(["2007 "], LETTERS[:24], LETTERS, map(str, range(1, 1501)))
 catalog = [f"{number} {name} ({last})" for number, name, last in zip(numbered, names, provisional)]
-with open("catalog", "w") as file:
-    file.write("\n".join(shuffled(catalog)))
-assert run("convert -a catalog", names) == numbered_packed
-rows = run("reconcile -a catalog", shuffled(catalog))[1:]
+catalog = shuffled(catalog)
+assert run("convert", names, aliases=catalog).stdout == numbered_packed
+rows = run("reconcile", catalog, aliases=catalog).stdout[1:]
 assert [row.split()[1] for row in rows] == numbered_packed
 
 # It's no slower if one name has very many numbers, and one number very many names.
 crowded = [f"{number} Eros" for number in numbered[::2]] + [f"(2) {name}" for name in names[::2]]
-with open("crowded", "w") as file:
-    file.write("\n".join(crowded))
-assert run("convert -a crowded", crowded) == numbered_packed[::2] + ["00002"] * (count // 2)
+converted = run("convert", crowded, aliases=crowded).stdout
+assert converted == numbered_packed[::2] + ["00002"] * (count // 2)
