@@ -4,7 +4,7 @@ import unicode
 import ./aliases { Aliases, Link }
 import ./catalog { Parts }
 import ./designation { Designation, Number, is_before }
-import ./entries { Line }
+import ./lines { Line }
 import ./proper_names { ProperNames }
 
 pub data UnreadableAlias { line_number: Int, text: Text }
@@ -12,7 +12,7 @@ pub data UnreadableAliases { unreadable: List<UnreadableAlias> }
 
 // One unreadable alias fails the whole list, since skipping it could leave duplicates unmerged.
 pub fn parse(list: Str) -> Aliases {
-  spec all = entries.lines(list)
+  spec all = lines.with_content(list)
   claim fails == any line in all { has_unreadable(line) }
 
   // The designations on one line are one asteroid.
@@ -48,7 +48,7 @@ pub fn parse(list: Str) -> Aliases {
   }
 
   var links = List<Link>(), names = ProperNames(), unreadable = List<UnreadableAlias>()
-  for at, line in entries.lines(list) {
+  for at, line in lines.with_content(list) {
     invariant unreadable.is_empty() == not any done in 0..at { has_unreadable(all[done]) }
     invariant every link in links {
       any done in 0..at { mentions(all[done], link.a) and mentions(all[done], link.b) }

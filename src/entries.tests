@@ -96,16 +96,6 @@ test "a list that's built from values reads back as them" (typed: List<TypedLine
     == expected
 }
 
-test "of all characters, just seven end a line and its comment" {
-  var ends = ""
-  for code in 0..=0x10_ffff {
-    character = Char.of(u32(code)) else continue
-    if lines("1 #{character}2").size > 1 { ends.push_char(character) }
-  }
-
-  expect ends == "\n\u{b}\u{c}\r\u{85}\u{2028}\u{2029}"
-}
-
 test "a comma or a space doesn't separate two entries" {
   found = from_list("1{each(",", " ")}2", no_aliases)
   expect found.size == 1 and found[0].designation() is none
