@@ -36,12 +36,14 @@ spec fn is_from(line: Line, all: [Str]) -> Bool {
 
 // Every line end that Unicode has counts, or else a comment could hide the targets that follow it.
 pub fn split_lines(list: Str) -> List<Str> {
-  claim result == typed_lines(without_bom(list))
+  claim result == typed_lines(without_bom(without_bom(list)))
 
-  var found = List<Str>(), rest = list.trim_prefix("\u{feff}")
+  // An editor may put a byte order mark at the start, even of text that already has one. So two are
+  // ignored, and a third is left to spoil its entry.
+  var found = List<Str>(), rest = list.trim_prefix("\u{feff}").trim_prefix("\u{feff}")
   while not rest.is_empty() {
     decreases rest.size
-    invariant found + typed_lines(rest) == typed_lines(without_bom(list))
+    invariant found + typed_lines(rest) == typed_lines(without_bom(without_bom(list)))
 
     (line, after) = cut_line(rest)
     found.push(line)

@@ -38,9 +38,7 @@ ConvertOptions is cli.Cli { aliases as "-a --aliases FILE", to as "--to" }
 ReconcileOptions is cli.Cli { aliases as "-a --aliases FILE", to as "--to" }
 
 // Bytes that aren't UTF-8 only spoil the entry that they're in.
-fn read_text(path: Path?) -> Text {
-  io.reader_or_stdin(path).read_all().utf8_lossy().trim_prefix("\u{feff}")
-}
+fn read_text(path: Path?) -> Text { io.reader_or_stdin(path).read_all().utf8_lossy() }
 
 fn read_aliases(file: cli.File?) -> Aliases {
   list: Text = if file is some(given) { read_text(given.path()) } else { "" }

@@ -8,7 +8,7 @@ test "an unreadable entry is never merged, however clear its meaning" {
 // Numbers the lines that have something before any comment, a character at a time.
 fn occupied_lines(list: Str) -> List<Int> {
   var numbers = List<Int>(), number = 1, in_comment = false, after_cr = false
-  for character in list.trim_prefix("\u{feff}").chars {
+  for character in list.trim_prefix("\u{feff}").trim_prefix("\u{feff}").chars {
     if character is '\n'..='\r' | '\u{85}' | '\u{2028}' | '\u{2029}' {
       if not (after_cr and character == '\n') { number += 1 }
       in_comment = false
