@@ -9,6 +9,7 @@ import ./packed
 import ./readable
 import ./reconciliation { Row }
 import ./slips
+import ./sorting
 
 part proofs/reports
 
@@ -108,10 +109,10 @@ pub fn explain(given: [Entry]) -> Report {
 pub fn sort(given: [Entry]) -> Report {
   // There's one line for each entry, in sequence, whatever its comment holds.
   claim result.output.bytes.line_list()
-    == entries.in_sequence(given).map(entry => printable(entry.with_comment).bytes)
+    == sorting.in_sequence(given).map(entry => printable(entry.with_comment).bytes)
   claim warns_of_each_unreadable(result, given)
 
-  sorted = entries.in_sequence(given)
+  sorted = sorting.in_sequence(given)
   var report = Report {}
   spec var printed: [Text] = []
   for at, entry in sorted {

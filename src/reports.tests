@@ -61,7 +61,7 @@ test "a sorted list reads back as the same entries, with none spoiled or correct
 
   given = entries.from_list(list, no_aliases)
   expect entries.from_list(sort(given).output, no_aliases).map(entry => entry.designation())
-    == entries.in_sequence(given).map(entry => entry.designation())
+    == sorting.in_sequence(given).map(entry => entry.designation())
 }
 
 fn queue_for(list: Str, known: Str = "") -> Text {
