@@ -1,5 +1,5 @@
 // Why joining arguments keeps each designation whole.
-part of entries
+part of joining
 
 proof fn halves_are_recognized(whole: Str, first: Str, second: Str) {
   require whole.bytes == first.bytes + [' '] + second.bytes, forms.parse(whole) is not none
