@@ -52,17 +52,34 @@ spec fn first_comments(listed: [Entry]) -> [Text] {
   if comment == "" or earlier.has(comment) { earlier } else { earlier + [comment] }
 }
 
+// The claims give their rules' numbers in NOTES.md.
 pub fn rows(given: [Entry], aliases: Aliases, today: time.Date) -> List<Row> {
-  claim every entry in given {
-    any row in result { row.entries.has(entry) }
-  }
-
-  // Each entry comes as often as it was listed, and no row is made up.
+  // Rule 6: each entry comes as often as it was listed, and no row is made up.
   claim is_permutation(result.flat_map(row => row.entries), given)
   claim every row in result { row.entries.size > 0 }
 
-  // TARGET and PACKED are both the asteroid of each entry in the row. An unreadable entry stands
-  // alone, is marked, and is given no designation.
+  // Rules 8 and 9: an asteroid's row has just its own entries, and the TARGET that they call for.
+  claim every row in result {
+    if packed.parse(row.packed) is some(printed) {
+      row.entries == targets.entries_for(aliases.principal(printed), given, aliases)
+        and targets.is_designation_for(printed, row.entries, aliases)
+    }
+  }
+
+  // Rules 7 and 8: the rows are in true sequence, no asteroid has two, and unreadable ones are
+  // last.
+  claim every later in 0..result.size {
+    every earlier in 0..later {
+      if packed.parse(result[later].packed) is some(second) {
+        packed.parse(result[earlier].packed) is some(first)
+          and is_before(first, second)
+          and aliases.principal(first) != aliases.principal(second)
+      }
+    }
+  }
+
+  // Rules 1 and 6: TARGET and PACKED are both the asteroid of each entry in the row. An unreadable
+  // entry stands alone, is marked, and is given no designation.
   claim every row in result {
     every entry in row.entries {
       if entry.designation() is some(typed) {
@@ -75,7 +92,15 @@ pub fn rows(given: [Entry], aliases: Aliases, today: time.Date) -> List<Row> {
     }
   }
 
-  // An asteroid that's listed by a permanent number is printed under a number that was listed.
+  // Rule 10: a TARGET whose half-month hasn't begun is always marked, wherever it came from.
+  claim every row in result {
+    if readable.parse(row.readable) is some(:provisional(p)) and p.dates().0 > today {
+      row.marks.size > 0
+    }
+  }
+
+  // This follows from `is_designation_for`. It stays to state rule 9 by itself, so that no change
+  // to that can print an asteroid under a number that wasn't listed.
   claim every row in result {
     if any entry in row.entries { entry.designation() is some(:numbered(_)) } {
       packed.parse(row.packed) is some(:numbered(_))
@@ -83,38 +108,13 @@ pub fn rows(given: [Entry], aliases: Aliases, today: time.Date) -> List<Row> {
     }
   }
 
-  // A TARGET whose half-month hasn't begun is always marked, wherever it came from.
-  claim every row in result {
-    if readable.parse(row.readable) is some(:provisional(p)) and p.dates().0 > today {
-      row.marks.size > 0
-    }
-  }
-
+  // These state no rule, and are here for the proofs about the queue's lines.
   claim every row in result {
     is_printable_ascii(row.readable) and is_printable_ascii(row.packed)
   }
 
   claim every row in result {
     every entry in row.entries { row.is_asteroid() == (entry.designation() is not none) }
-  }
-
-  // An asteroid's row has all its entries, in the order typed, and the TARGET that they call for.
-  claim every row in result {
-    if packed.parse(row.packed) is some(printed) {
-      row.entries == targets.entries_for(aliases.principal(printed), given, aliases)
-        and targets.is_designation_for(printed, row.entries, aliases)
-    }
-  }
-
-  // The rows are in true sequence, no target comes twice, and unreadable entries come last.
-  claim every later in 0..result.size {
-    every earlier in 0..later {
-      if packed.parse(result[later].packed) is some(second) {
-        packed.parse(result[earlier].packed) is some(first)
-          and is_before(first, second)
-          and aliases.principal(first) != aliases.principal(second)
-      }
-    }
   }
 
   merged = targets.merge(given, aliases)

@@ -19,15 +19,8 @@ pub fn merge(given: [Entry], aliases: Aliases) -> List<Target> {
     }
   }
 
-  // No entry is filed under another asteroid.
-  claim every target in result {
-    every entry in target.entries {
-      entry.designation() is some(typed)
-        and aliases.principal(typed) == aliases.principal(target.designation)
-    }
-  }
-
-  // Nothing is made up or repeated: a target has just its own entries, in the order typed.
+  // Nothing is misfiled, made up or repeated: a target has just its own entries, in the order
+  // typed.
   claim every target in result {
     target.entries.size > 0
       and target.entries == entries_for(aliases.principal(target.designation), given, aliases)
@@ -94,7 +87,6 @@ pub spec fn entries_for(principal: Designation, given: [Entry], aliases: Aliases
 
 fn by_principal(given: [Entry], aliases: Aliases) -> Map<Designation, List<Entry>> {
   claim every entry in given { is_filed(entry, result, aliases) }
-  claim none_is_misfiled(result, aliases)
   claim every principal, group in result {
     group.size > 0 and group == entries_for(principal, given, aliases)
   }
@@ -117,12 +109,4 @@ fn by_principal(given: [Entry], aliases: Aliases) -> Map<Designation, List<Entry
 spec fn is_filed(entry: Entry, groups: Map<Designation, List<Entry>>, aliases: Aliases) -> Bool {
   typed = entry.designation() else return true
   groups.get(aliases.principal(typed)) is some(group) and group.has(entry)
-}
-
-spec fn none_is_misfiled(groups: Map<Designation, List<Entry>>, aliases: Aliases) -> Bool {
-  every principal, group in groups {
-    every entry in group {
-      entry.designation() is some(typed) and aliases.principal(typed) == principal
-    }
-  }
 }
