@@ -23,11 +23,6 @@ pub fn parse(text: Str) -> Designation? {
   packed.parse(text) else readable.parse(text)
 }
 
-// Both forms are printable ASCII, so neither can break the line that it's printed on.
-pub spec fn is_printable_ascii(line: [u8]) -> Bool {
-  every byte in line { ' ' <= byte <= '~' }
-}
-
 // This also rules out a readable form that could be taken for another asteroid's packed form.
 pub proof fn either_form_reads_back(form: Form, designation: Designation) {
   claim parse(form.write(designation)) == designation

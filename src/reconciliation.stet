@@ -1,12 +1,12 @@
-// Lays out a night's targets as a table.
+// Reconciles a night's entries into rows, each with its marks and its comments.
 import time
-import unicode
 import ./aliases { Aliases }
 import ./designation { is_before }
 import ./entries { Entry }
-import ./forms { Form, is_printable_ascii }
+import ./forms { Form }
 import ./marks { Evidence }
 import ./packed
+import ./printing { is_printable_ascii }
 import ./readable
 import ./targets { Target }
 
@@ -172,33 +172,4 @@ fn unreadable_row(entry: Entry, evidence: Evidence) -> Row {
   claim result.entries == [entry] and result.marks.size == 1
 
   Row { readable: "?", packed: "?", entries: [entry], marks: [evidence.unreadable_mark(entry)] }
-}
-
-pub fn format(table_rows: [Row]) -> Text {
-  var cells: List<List<Text>> = [["TARGET", "PACKED", "LISTED AS"]]
-  for row in table_rows {
-    cells.push([row.readable, row.packed, listed_as(row.entries)])
-  }
-
-  aligned = unicode.format_table(cells, [])
-  lines = aligned.lines()
-
-  var output = "{lines[0]}\n"
-  for at, row in table_rows {
-    output.add("{lines[at + 1]}\n")
-    for mark in row.marks { output.add("  ! {mark}\n") }
-  }
-
-  output
-}
-
-// Lists each spelling once, as in "433 (lines 1, 4), 00433 (line 2)".
-fn listed_as(listed: [Entry]) -> Text {
-  listed
-    .group_by(entry => entry.text)
-    .map((text, same) => {
-      numbers = same.filter_map(entry => entry.line_number).map(number => "{number}")
-      "{text} ({if numbers.size == 1 { "line" } else { "lines" }} {numbers.join(", ")})"
-    })
-    .join(", ")
 }

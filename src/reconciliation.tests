@@ -1,3 +1,4 @@
+import ./layout
 import ./test_setup { rows_for }
 
 test "an unreadable entry is never merged, however clear its meaning" {
@@ -32,5 +33,6 @@ test "a damaged list has each entry in exactly one row" (damage: List<(u16, u8)>
   found = rows_for(text, "433 = A898 PA")
   expect found.flat_map(row => row.entries).filter_map(entry => entry.line_number).sorted()
     == occupied_lines(text)
-  expect format(found).lines().size == 1 + found.size + found.sum(row => row.marks.size)
+  expect layout.target_table(found).lines().size
+    == 1 + found.size + found.sum(row => row.marks.size)
 }

@@ -1,17 +1,16 @@
 // What each command prints.
-import printf
 import time
 import ./aliases { Aliases }
 import ./entries { Entry }
 import ./explanation
-import ./forms { Form, is_printable_ascii }
+import ./forms { Form }
+import ./layout
 import ./packed
+import ./printing { as_lines, is_printable_ascii, lines_read_back, printable }
 import ./readable
 import ./reconciliation { Row }
 import ./slips
 import ./sorting
-
-part proofs/reports
 
 // `messages` are for standard error.
 pub data Report { output: Text = "", messages: List<Text> = [], has_problems: Bool = false }
@@ -145,7 +144,7 @@ pub fn reconcile(given: [Entry], aliases: Aliases, today: time.Date, to: Form?) 
     result.output.bytes.line_list()
       == reconciliation.rows(given, aliases, today)
         .filter(row => row.is_asteroid())
-        .map(row => queue_line(row, form).bytes)
+        .map(row => layout.queue_line(row, form).bytes)
   }
 
   rows = reconciliation.rows(given, aliases, today)
@@ -161,61 +160,11 @@ pub fn reconcile(given: [Entry], aliases: Aliases, today: time.Date, to: Form?) 
   // The list has no place for a mark or an unreadable entry, and neither may be lost.
   var messages = List<Text>()
   if to is not none and marked > 0 {
-    excerpt = reconciliation.format(rows.filter(row => not row.marks.is_empty()))
+    excerpt = layout.target_table(rows.filter(row => not row.marks.is_empty()))
     messages.push("check these rows:\n{excerpt.trim_suffix("\n")}")
   }
 
   messages.push(counts.join(", "))
-  output = if to is some(form) { queue_list(rows, form) } else { reconciliation.format(rows) }
+  output = if to is some(form) { layout.queue_list(rows, form) } else { layout.target_table(rows) }
   Report { output, messages, has_problems: marked > 0 }
-}
-
-fn queue_list(rows: [Row], form: Form) -> Text {
-  proved require every row in rows { is_printable_ascii(row.written(form)) }
-  claim result.bytes.line_list()
-    == rows.filter(row => row.is_asteroid()).map(row => queue_line(row, form).bytes)
-
-  var output = ""
-  spec var printed: [Text] = []
-  for at, row in rows {
-    invariant output.bytes == as_lines(printed)
-    invariant printed
-      == rows[..at].filter(each => each.is_asteroid()).map(each => queue_line(each, form))
-
-    if not row.is_asteroid() { continue }
-    line = queue_line(row, form)
-    output.add("{line}\n")
-    spec printed = printed + [line]
-  }
-
-  proof lines_read_back(printed)
-  output
-}
-
-fn queue_line(row: Row, form: Form) -> Text {
-  claim if is_printable_ascii(row.written(form)) { not result.has('\n') and not result.has('\r') }
-
-  // The line begins with the row's PACKED or TARGET, and the rest is that row's own comments.
-  spec written = if form == :packed { row.packed } else { row.readable }
-  claim if row.comments().size == 0 {
-    result == written
-  } else {
-    result.bytes == written.bytes + " # ".bytes + printable(row.comments().join("; ")).bytes
-  }
-
-  comments = row.comments()
-  if comments.is_empty() { return row.written(form) }
-  "{row.written(form)} # {printable(comments.join("; "))}"
-}
-
-// Replaces the control characters that a terminal would act on, apart from tabs. It replaces a byte
-// order mark too, which would be ignored if it came first in a sorted list.
-fn printable(text: Str) -> Text {
-  claim every byte in result.bytes { byte == '\t' or (byte >= ' ' and byte != 127) }
-  claim if is_printable_ascii(text) { result == text }
-
-  visible = text.replace("\u{feff}", "\u{fffd}")
-  parts = visible.split('\t').list()
-  shown = parts.map(part => printf.replace_control_chars(part))
-  shown.join("\t")
 }
