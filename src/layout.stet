@@ -2,14 +2,27 @@
 import unicode
 import ./entries { Entry }
 import ./forms { Form }
+import ./packed
 import ./printing { as_lines, is_printable_ascii, lines_read_back, printable }
+import ./readable
 import ./reconciliation { Row }
+
+// Returns the row's TARGET, or its PACKED.
+pub fn target_text(row: Row, form: Form) -> Text {
+  claim if form == :readable { readable.parse(result) == row.target }
+  claim if form == :packed { packed.parse(result) == row.target }
+  claim if row.target is none { result == "?" }
+  claim is_printable_ascii(result)
+
+  target = row.target else return "?"
+  proof readable.reading_undoes_writing(target)
+  proof packed.unpacking_undoes_packing(target)
+  form.write(target)
+}
 
 pub fn target_table(rows: [Row]) -> Text {
   var cells: List<List<Text>> = [["TARGET", "PACKED", "LISTED AS"]]
-  for row in rows {
-    cells.push([row.readable, row.packed, listed_as(row.entries)])
-  }
+  for row in rows { cells.push(table_cells(row)) }
 
   aligned = unicode.format_table(cells, [])
   lines = aligned.lines()
@@ -21,6 +34,14 @@ pub fn target_table(rows: [Row]) -> Text {
   }
 
   output
+}
+
+fn table_cells(row: Row) -> List<Text> {
+  claim result.size == 3
+    and readable.parse(result[0]) == row.target
+    and packed.parse(result[1]) == row.target
+
+  [target_text(row, :readable), target_text(row, :packed), listed_as(row.entries)]
 }
 
 // Lists each spelling once, as in "433 (lines 1, 4), 00433 (line 2)".
@@ -35,7 +56,6 @@ fn listed_as(listed: [Entry]) -> Text {
 }
 
 pub fn queue_list(rows: [Row], form: Form) -> Text {
-  proved require every row in rows { is_printable_ascii(row.written(form)) }
   claim result.bytes.line_list()
     == rows.filter(row => row.is_asteroid()).map(row => queue_line(row, form).bytes)
 
@@ -57,10 +77,10 @@ pub fn queue_list(rows: [Row], form: Form) -> Text {
 }
 
 pub fn queue_line(row: Row, form: Form) -> Text {
-  claim if is_printable_ascii(row.written(form)) { not result.has('\n') and not result.has('\r') }
+  claim not result.has('\n') and not result.has('\r')
 
   // The line begins with the row's PACKED or TARGET, and the rest is that row's own comments.
-  spec written = if form == :packed { row.packed } else { row.readable }
+  spec written = target_text(row, form)
   claim if row.comments().size == 0 {
     result == written
   } else {
@@ -68,6 +88,6 @@ pub fn queue_line(row: Row, form: Form) -> Text {
   }
 
   comments = row.comments()
-  if comments.is_empty() { return row.written(form) }
-  "{row.written(form)} # {printable(comments.join("; "))}"
+  if comments.is_empty() { return target_text(row, form) }
+  "{target_text(row, form)} # {printable(comments.join("; "))}"
 }

@@ -3,10 +3,12 @@
 import time
 import ./designation { Designation }
 import ./forms { Form }
+import ./layout
 import ./test_setup { marks_by_row, marks_for, rows_for }
 
 test "targets that differ only by case are both marked, and stay apart" {
-  expect rows_for("K07Tf8A\nK07TF8A").map(row => (row.packed, row.marks.join(" "))) == [
+  found = rows_for("K07Tf8A\nK07TF8A")
+  expect found.map(row => (layout.target_text(row, :packed), row.marks.join(" "))) == [
     ("K07TF8A", "K07TF8A differs from K07Tf8A, on this list, only by the case of a letter."),
     ("K07Tf8A", "K07Tf8A differs from K07TF8A, on this list, only by the case of a letter."),
   ]

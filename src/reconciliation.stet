@@ -1,28 +1,18 @@
 // Reconciles a night's entries into rows, each with its marks and its comments.
 import time
 import ./aliases { Aliases }
-import ./designation { is_before }
+import ./designation { Designation, is_before }
 import ./entries { Entry }
-import ./forms { Form }
-import ./marks { Evidence }
-import ./packed
-import ./printing { is_printable_ascii }
-import ./readable
+import ./marks { Evidence, is_future }
 import ./targets { Target }
 
 part proofs/reconciliation
 
+// `target` is printed as both TARGET and PACKED, and is none in the row of an unreadable entry.
 // `marks` say what looks wrong with the row.
-pub data Row { readable: Text, packed: Text, entries: List<Entry>, marks: List<Text> }
+pub data Row { target: Designation?, entries: List<Entry>, marks: List<Text> }
 
-pub fn Row.is_asteroid(self) -> Bool { @packed != "?" }
-
-pub fn Row.written(self, form: Form) -> Str {
-  match form {
-    :readable => @readable
-    :packed => @packed
-  }
-}
+pub fn Row.is_asteroid(self) -> Bool { @target is not none }
 
 // Returns the entries' comments in the order typed, without empty or repeated ones.
 pub fn Row.comments(self) -> List<Text> {
@@ -52,69 +42,57 @@ spec fn first_comments(listed: [Entry]) -> [Text] {
   if comment == "" or earlier.has(comment) { earlier } else { earlier + [comment] }
 }
 
-// The claims give their rules' numbers in NOTES.md.
+// The rules that these claims carry are numbered as in NOTES.md. The claims in layout.stet go on
+// from each row's `target` to what's printed.
 pub fn rows(given: [Entry], aliases: Aliases, today: time.Date) -> List<Row> {
   // Rule 6: each entry comes as often as it was listed, and no row is made up.
   claim is_permutation(result.flat_map(row => row.entries), given)
   claim every row in result { row.entries.size > 0 }
 
-  // Rules 8 and 9: an asteroid's row has just its own entries, and the TARGET that they call for.
+  // Rules 8 and 10: a readable entry is in its own asteroid's row. An unreadable one stands alone,
+  // is marked, and is given no target.
   claim every row in result {
-    if packed.parse(row.packed) is some(printed) {
-      row.entries == targets.entries_for(aliases.principal(printed), given, aliases)
-        and targets.is_designation_for(printed, row.entries, aliases)
+    every entry in row.entries {
+      if entry.designation() is some(typed) {
+        row.target is some(target) and aliases.principal(target) == aliases.principal(typed)
+      } else {
+        row.target is none and row.entries.size == 1 and row.marks.size > 0
+      }
     }
   }
 
-  // Rules 7 and 8: the rows are in true sequence, no asteroid has two, and unreadable ones are
-  // last.
+  // Rules 8 and 9: an asteroid's row has all its entries, in the order typed, and the target that
+  // they call for.
+  claim every row in result {
+    if row.target is some(target) {
+      row.entries == targets.entries_for(aliases.principal(target), given, aliases)
+        and targets.is_designation_for(target, row.entries, aliases)
+    }
+  }
+
+  // Rule 9: an asteroid that's listed by number is printed under a number that was listed. This
+  // follows from the claim above, and stays to state the rule, however a target comes to be chosen.
+  claim every row in result {
+    if any entry in row.entries { entry.designation() is some(:numbered(_)) } {
+      row.target is some(:numbered(_))
+        and any entry in row.entries { entry.designation() == row.target }
+    }
+  }
+
+  // Rules 7 and 8: the rows are in true sequence, unreadable ones last, and no asteroid has two.
   claim every later in 0..result.size {
     every earlier in 0..later {
-      if packed.parse(result[later].packed) is some(second) {
-        packed.parse(result[earlier].packed) is some(first)
+      if result[later].target is some(second) {
+        result[earlier].target is some(first)
           and is_before(first, second)
           and aliases.principal(first) != aliases.principal(second)
       }
     }
   }
 
-  // Rules 1 and 6: TARGET and PACKED are both the asteroid of each entry in the row. An unreadable
-  // entry stands alone, is marked, and is given no designation.
+  // Rule 10: a target whose half-month hasn't begun is always marked, wherever it came from.
   claim every row in result {
-    every entry in row.entries {
-      if entry.designation() is some(typed) {
-        packed.parse(row.packed) is some(printed)
-          and readable.parse(row.readable) == printed
-          and aliases.principal(printed) == aliases.principal(typed)
-      } else {
-        row.readable == "?" and row.packed == "?" and row.entries.size == 1 and row.marks.size > 0
-      }
-    }
-  }
-
-  // Rule 10: a TARGET whose half-month hasn't begun is always marked, wherever it came from.
-  claim every row in result {
-    if readable.parse(row.readable) is some(:provisional(p)) and p.dates().0 > today {
-      row.marks.size > 0
-    }
-  }
-
-  // This follows from `is_designation_for`. It stays to state rule 9 by itself, so that no change
-  // to that can print an asteroid under a number that wasn't listed.
-  claim every row in result {
-    if any entry in row.entries { entry.designation() is some(:numbered(_)) } {
-      packed.parse(row.packed) is some(:numbered(_))
-        and any entry in row.entries { entry.designation() == packed.parse(row.packed) }
-    }
-  }
-
-  // These state no rule, and are here for the proofs about the queue's lines.
-  claim every row in result {
-    is_printable_ascii(row.readable) and is_printable_ascii(row.packed)
-  }
-
-  claim every row in result {
-    every entry in row.entries { row.is_asteroid() == (entry.designation() is not none) }
+    if row.target is some(target) and is_future(target, today) { row.marks.size > 0 }
   }
 
   merged = targets.merge(given, aliases)
@@ -137,11 +115,11 @@ pub proof fn comments_stay_with_their_asteroid(
   require comment != ""
   claim every row in rows(given, aliases, today) {
     if row.comments() returns comments {
-      if packed.parse(row.packed) is some(printed) {
+      if row.target is some(target) {
         comments.has(comment) == any entry in given {
           entry.comment() == comment
             and entry.designation() is some(typed)
-            and aliases.principal(typed) == aliases.principal(printed)
+            and aliases.principal(typed) == aliases.principal(target)
         }
       }
     }
@@ -149,27 +127,14 @@ pub proof fn comments_stay_with_their_asteroid(
 }
 
 fn target_row(target: Target, evidence: Evidence) -> Row {
-  claim readable.parse(result.readable) == target.designation
-    and packed.parse(result.packed) == target.designation
-  claim result.entries == target.entries
-  claim is_printable_ascii(result.readable) and is_printable_ascii(result.packed)
-  claim if target.designation is :provisional(p) and p.dates().0 > evidence.today {
-    result.marks.size > 0
-  }
+  claim result.target == target.designation and result.entries == target.entries
+  claim if is_future(target.designation, evidence.today) { result.marks.size > 0 }
 
-  proof readable.reading_undoes_writing(target.designation)
-  proof packed.unpacking_undoes_packing(target.designation)
-  Row {
-    readable: readable.write(target.designation),
-    packed: packed.write(target.designation),
-    entries: target.entries,
-    marks: evidence.target_marks(target),
-  }
+  Row { target: target.designation, entries: target.entries, marks: evidence.target_marks(target) }
 }
 
 fn unreadable_row(entry: Entry, evidence: Evidence) -> Row {
-  claim result.readable == "?" and result.packed == "?" and packed.parse(result.packed) is none
-  claim result.entries == [entry] and result.marks.size == 1
+  claim result.target is none and result.entries == [entry] and result.marks.size == 1
 
-  Row { readable: "?", packed: "?", entries: [entry], marks: [evidence.unreadable_mark(entry)] }
+  Row { target: none, entries: [entry], marks: [evidence.unreadable_mark(entry)] }
 }

@@ -2,8 +2,8 @@ import ./layout
 import ./test_setup { rows_for }
 
 test "an unreadable entry is never merged, however clear its meaning" {
-  expect rows_for("2007TA418\n2007 TA418\n2007TA418").map(row => row.readable)
-    == ["2007 TA418", "?", "?"]
+  found = rows_for("2007TA418\n2007 TA418\n2007TA418")
+  expect found.map(row => layout.target_text(row, :readable)) == ["2007 TA418", "?", "?"]
 }
 
 // Numbers the lines that have something before any comment, a character at a time.
