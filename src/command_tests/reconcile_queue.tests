@@ -2,6 +2,20 @@
 import server/scenarios { CommandResult, run_command, write_file }
 import ../main { sample_aliases, with_tool }
 
+const example_list: [u8] = embed "../../examples/tonight.txt"
+const example_aliases: [u8] = embed "../../examples/aliases.txt"
+
+test "the example files give the queue that README.md shows" with scenarios {
+  with_tool(() => {
+    write_file("tonight", example_list)
+    write_file("known", example_aliases)
+    done = run_command("reconcile tonight --aliases known --to packed")
+    expect done.stdout == "00433 # Eros\n99942\nK07T03Z\nK07TF8A\nK07Tf8A\n"
+    expect done.stderr.ends_with("5 targets, 2 duplicates merged, 1 doubtful, 1 unreadable\n")
+    expect done.exit_code == 1
+  })
+}
+
 test "reconcile --to prints each asteroid with the comments of its entries" with scenarios {
   night = "# Tonight\n2007 TA10\nApophis # priority 1\n2040 P-L\n1956 PC\n2007 TZ1 # R filter\n"
     + "K04M04N # 60 s\n(101955) 1999 RQ36\nK07Tf8A # faint\n2014 UR116 # 300 s\n00433\n"
