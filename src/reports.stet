@@ -143,7 +143,7 @@ pub fn reconcile(given: [Entry], aliases: Aliases, today: time.Date, to: Form?) 
   claim if to is some(form) {
     result.output.bytes.line_list()
       == reconciliation.rows(given, aliases, today)
-        .filter(row => row.is_asteroid())
+        .filter(row => row.target is not none)
         .map(row => layout.queue_line(row, form).bytes)
   }
 
