@@ -23,7 +23,7 @@ The target list has one target on each line, and `#` starts a comment. Each line
     99942 Apophis (2004 MN4)
     2007 TA418
 
-`reconcile --to packed` writes the queue, and reports on standard error what looks wrong. For a queue in readable form, use `--to readable`.
+`reconcile --to packed` writes the queue, and prints the marked rows and a summary on standard error. For a queue in readable form, use `--to readable`.
 
     $ asteroids reconcile examples/tonight.txt --aliases examples/aliases.txt --to packed > queue.txt
     asteroids: check these rows:
@@ -175,7 +175,7 @@ Where several would do, the reason quotes the lowest number, or the name listed 
 ## What's proved
 
 - **Both forms are exact.** Every designation reads back as itself from either form. Text is read as a plain designation only if it's spelled exactly so, case included, though a number needs no parentheses. `convert` writes the same asteroid in the right form, or `?`, for each entry.
-- **Nothing that you list is lost.** Each line with something before its comment becomes one entry, and no comment runs past its line. Every argument goes into an entry, in order and unchanged but for the spaces around it. A designation that the shell split is one entry, as are the two kinds of slip above, and a quoted one with a space in it is an entry by itself.
+- **Nothing that you list is lost.** Each line with something before its comment becomes one entry, and no comment runs past its line. Every argument goes into an entry, in order and unchanged but for the spaces around it. A designation that the shell split is one entry, as are the slips in the two joining rules above. A quoted designation with a space in it is an entry by itself.
 - **Nothing is guessed.** A plain designation is read the same way with any aliases. A name stands only for the one number that the aliases give it, and a recognized catalog form is unreadable exactly when they contradict it. An alias list is refused exactly when something in it, outside a comment, can't be read.
 - **The order is the true sequence,** for the lines of `sort` and the rows of `reconcile`. `sort` has one line for each entry.
 - **Merging follows the aliases.** Each entry is in exactly one row, whatever its marks. Two share a row exactly when they stand for the same designation, or a chain of alias lines joins them. A row's TARGET and PACKED are one designation, chosen as above, so an asteroid that you list by number is printed under a number that you listed.
@@ -188,7 +188,7 @@ The proofs cover calls that return, so they don't rule out a panic or running ou
 ## What's only tested
 
 - The two forms are checked to be the Minor Planet Center's by examples, and against 1.1 million forms made another way.
-- Models on drawn lists check which other targets are marked, the table's layout, the summary, the rows on standard error, and which of the five reasons above a target gets.
+- Examples, and models on drawn lists, check which other targets are marked, the table's layout, the summary, the rows on standard error, and which of the five reasons above a target gets.
 - Tests check that each catalog form is recognized, which texts count as names, and how other mistyped arguments are joined.
 - They check the wording of the marks, reasons, suggestions and explanations. They also check the printed text of a sorted line, or of an asteroid's comments, where that isn't all printable ASCII.
 - They cover what surrounds the proofs: reading the options and files, decoding UTF-8, running the right command, passing on its answer to be printed, and the other exit codes.
